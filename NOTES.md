@@ -1,0 +1,28 @@
+# Notes
+
+## Open questions
+SPEC.md leaves these open. Each has the answer that the package gives today.
+- **What do "introduces", "uses" and "shares" relate?** The items that introduce or share a key
+  *provide* it. Every item that mentions a key needs all of its providers, and two items are related
+  if either needs the other. So two items that only use a key aren't related to each other.
+- **What if a key is introduced twice?** It starts afresh, as a reused transaction id or a reassigned
+  variable does. Mentions on the two sides of the second introduction aren't related.
+- **What if a key is mentioned before it's introduced?** That's a forward reference to its first
+  introduction. This may join items that a log didn't mean to join, but it never separates any.
+- **What makes a cut damaging?** The number of keys that it carries, and not the number of items
+  that it repeats.
+- **When does a selection stand alone?** It can mean "between two clean cuts" or "with all that it
+  needs", so there's a call for each. The first also takes in a relation that passes over the
+  selection without touching it.
+
+## Rules that must always hold
+1. A cut is called clean exactly when no relation crosses it.
+2. The smallest pieces join back into the original list, and none contains a clean cut.
+3. A carry list holds every key that crosses its cut, once, and no others.
+4. A widened selection has all that was selected, stands alone, and is no larger than it has to be.
+5. No cut within reach of the wanted position carries fewer keys than the one that's chosen.
+6. With the items to repeat, each side of a cut has everything that its items need.
+
+## Other rules
+- Items with no keys are related to nothing, so each is a piece unless a relation passes over it.
+- Naming a key twice in one of an item's lists is the same as naming it once.
