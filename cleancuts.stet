@@ -20,6 +20,9 @@ pub data Keys<K: Key + Copy + Owned> {
   shares: List<K> = [],
 }
 
+// The items `items[span.start..span.end]`.
+pub data Span { start: Size, end: Size } where start <= end
+
 // Takes a list's keys an item at a time, so that the list itself needn't be in memory.
 pub type Builder<K: Key + Copy + Owned> { size: Size, lives: Lives<K> }
 
@@ -71,4 +74,22 @@ pub fn Ties.live_count(self, gap: Size) -> Int {
   require gap <= @size
 
   @gaps.counts[gap]
+}
+
+// Divides the list at every clean cut. No piece is empty, so an empty list has none.
+pub fn Ties.pieces(self) -> List<Span> {
+  clean = @gaps.clean
+  List.filled_by(clean.size - 1, at => Span { start: clean[at], end: clean[at + 1] })
+}
+
+// Moves each end of a selection outward to the nearest clean cut. An empty selection already stands
+// alone, so it stays as it is.
+pub fn Ties.widen(self, selection: Span) -> Span {
+  require selection.end <= @size
+
+  if selection.start == selection.end { return selection }
+  Span {
+    start: @gaps.clean_at_or_before(selection.start),
+    end: @gaps.clean_at_or_after(selection.end),
+  }
 }

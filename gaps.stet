@@ -6,10 +6,13 @@ pub data Stretch { first: Size, last: Size }
 pub type Gaps {
   // How many stretches cross each gap, from 0 to the list's size.
   pub readonly counts: List<Int>,
+  // The gaps that nothing crosses, in order. They include both ends of the list.
+  pub readonly clean: List<Size>,
 }
 
 pub fn Gaps.new(size: Size, stretches: [Stretch]) -> Gaps {
-  Gaps { counts: crossing_counts(size, stretches) }
+  counts = crossing_counts(size, stretches)
+  Gaps { counts, clean: zeros(counts) }
 }
 
 fn crossing_counts(size: Size, stretches: [Stretch]) -> List<Int> {
@@ -23,4 +26,21 @@ fn crossing_counts(size: Size, stretches: [Stretch]) -> List<Int> {
   var counts: List<Int> = [0]
   for item in 0..size { counts.push(counts[item] + changes[item]) }
   counts
+}
+
+fn zeros(counts: [Int]) -> List<Size> {
+  var found = List<Size>()
+  for gap, count in counts {
+    if count == 0 { found.push(gap) }
+  }
+
+  found
+}
+
+pub fn Gaps.clean_at_or_before(self, gap: Size) -> Size {
+  @clean[@clean.partition_point(clean => clean <= gap) - 1]
+}
+
+pub fn Gaps.clean_at_or_after(self, gap: Size) -> Size {
+  @clean[@clean.partition_point(clean => clean < gap)]
 }
