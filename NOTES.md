@@ -26,3 +26,5 @@ SPEC.md leaves these open. Each has the answer that the package gives today.
 ## Other rules
 - Items with no keys are related to nothing, so each is a piece unless a relation passes over it.
 - Naming a key twice in one of an item's lists is the same as naming it once.
+- A carry list is in the order in which its keys were first mentioned. For a key that has been
+  introduced again, that's its latest introduction.

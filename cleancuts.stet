@@ -37,7 +37,8 @@ pub fn Builder.add(edit self, keys: Keys<K>) {
 }
 
 pub fn Builder.finish(take self) -> Ties<K> {
-  Ties { size: @size, gaps: Gaps.new(@size, @lives.all.map(stretch_of)) }
+  gaps = Gaps.new(@size, @lives.all.map(stretch_of))
+  Ties { size: @size, lives: take @lives, gaps }
 }
 
 fn stretch_of<K: Key + Copy + Owned>(life: Life<K>) -> Stretch {
@@ -48,6 +49,8 @@ fn stretch_of<K: Key + Copy + Owned>(life: Life<K>) -> Stretch {
 pub type Ties<K: Key + Copy + Owned> {
   // The number of items.
   pub readonly size: Size,
+  lives: Lives<K>,
+  // It has a stretch for each life.
   gaps: Gaps,
 }
 
@@ -74,6 +77,13 @@ pub fn Ties.live_count(self, gap: Size) -> Int {
   require gap <= @size
 
   @gaps.counts[gap]
+}
+
+// The keys that relate an item before this gap to one after it, each of them once.
+pub fn Ties.carried(self, gap: Size) -> List<K> {
+  require gap <= @size
+
+  @gaps.crossing(gap).map(life => @lives.all[life].key)
 }
 
 // Divides the list at every clean cut. No piece is empty, so an empty list has none.
