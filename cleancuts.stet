@@ -24,25 +24,29 @@ pub data Keys<K: Key + Copy + Owned> {
 pub data Span { start: Size, end: Size } where start <= end
 
 // Takes a list's keys an item at a time, so that the list itself needn't be in memory.
-pub type Builder<K: Key + Copy + Owned> { size: Size, lives: Lives<K> }
+pub type Builder<K: Key + Copy + Owned> { lives: Lives<K> }
 
-pub fn Builder.new() -> Builder<K> { Builder { size: 0, lives: Lives.new() } }
+pub fn Builder.new() -> Builder<K> { Builder { lives: Lives.new() } }
 
 // Adds the list's next item.
 pub fn Builder.add(edit self, keys: Keys<K>) {
-  for key in keys.uses { @lives.mention(@size, key, :use) }
-  for key in keys.introduces { @lives.mention(@size, key, :introduce) }
-  for key in keys.shares { @lives.mention(@size, key, :share) }
-  @size += 1
+  for key in keys.uses { @lives.mention(key, :use) }
+  for key in keys.introduces { @lives.mention(key, :introduce) }
+  for key in keys.shares { @lives.mention(key, :share) }
+  @lives.end_item()
 }
 
 pub fn Builder.finish(take self) -> Ties<K> {
-  gaps = Gaps.new(@size, @lives.all.map(stretch_of))
-  Ties { size: @size, lives: take @lives, gaps }
+  size = @lives.item_count()
+  gaps = Gaps.new(size, @lives.all.map(stretch_of))
+  Ties { size, lives: take @lives, gaps }
 }
 
 fn stretch_of<K: Key + Copy + Owned>(life: Life<K>) -> Stretch {
-  Stretch { first: life.first, last: if life.is_provided { life.last } else { life.first } }
+  Stretch {
+    first: life.first,
+    last: if life.last_provider is none { life.first } else { life.last },
+  }
 }
 
 // What ties the items of one list together. It holds the keys, but not the items.
@@ -102,4 +106,12 @@ pub fn Ties.widen(self, selection: Span) -> Span {
     start: @gaps.clean_at_or_before(selection.start),
     end: @gaps.clean_at_or_after(selection.end),
   }
+}
+
+// Returns the selected items and all that they need, directly or not, in the list's order and with
+// no repeats. Unlike `widen`, it leaves out the items in between.
+pub fn Ties.with_needs(self, selection: [Size]) -> List<Size> {
+  require every item in selection { item < @size }
+
+  @lives.with_needs(selection)
 }

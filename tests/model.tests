@@ -68,6 +68,16 @@ pub fn Model.crossing(self, gap: Size) -> Set<Name> {
 
 pub fn Model.is_clean(self, gap: Size) -> Bool { @crossing(gap).is_empty() }
 
+pub fn Model.with_needs(self, selection: [Size]) -> List<Size> {
+  var found = Set.of(selection)
+  while @needs.first_where(need => found.has(need.item) and not found.has(need.needed))
+      is some(need) {
+    found.add(need.needed)
+  }
+
+  found.keys().sorted()
+}
+
 pub fn ties_and_model(lines: [Line]) -> (Ties<Name>, Model) {
   (Ties.of(lines, keys_of), Model.new(lines))
 }
