@@ -23,6 +23,16 @@ pub data Keys<K: Key + Copy + Owned> {
 // The items `items[span.start..span.end]`.
 pub data Span { start: Size, end: Size } where start <= end
 
+// What it takes to divide the list at one gap. All three lists are empty if the cut is clean.
+pub data Cut<K: Key + Copy + Owned> {
+  gap: Size,
+  carried: List<K>,
+  // The earlier items that the second part needs, in order.
+  prepend_to_second: List<Size>,
+  // The later items that the first part needs, in order.
+  append_to_first: List<Size>,
+}
+
 // Takes a list's keys an item at a time, so that the list itself needn't be in memory.
 pub type Builder<K: Key + Copy + Owned> { lives: Lives<K> }
 
@@ -114,4 +124,20 @@ pub fn Ties.with_needs(self, selection: [Size]) -> List<Size> {
   require every item in selection { item < @size }
 
   @lives.with_needs(selection)
+}
+
+// Describes the cut at this gap, with the items to repeat so that each part stands alone.
+pub fn Ties.cut_at(self, gap: Size) -> Cut<K> {
+  require gap <= @size
+
+  // Both parts mention each life that crosses, so both need all of its providers. Any one of those
+  // leads to the rest.
+  providers = @gaps.crossing(gap).map(life => @lives.last_providing_item(life))
+  needed = @lives.with_needs(providers)
+  Cut {
+    gap,
+    carried: @carried(gap),
+    prepend_to_second: needed.filter(item => item < gap),
+    append_to_first: needed.filter(item => item >= gap),
+  }
 }

@@ -53,6 +53,10 @@ pub fn Lives.mention(edit self, key: K, role: Role) {
 
 pub fn Lives.end_item(edit self) { @starts.push(@links.size) }
 
+pub fn Lives.last_providing_item(self, life: Size) -> Size {
+  @links[@all[life].last_provider else panic("only asked of a life that has a provider")].item
+}
+
 // Returns these items and all that they need, directly or not, in order.
 pub fn Lives.with_needs(self, items: [Size]) -> List<Size> {
   var found = Set.of(items), pending = found.keys(), followed = Set<Size>()
