@@ -141,3 +141,25 @@ pub fn Ties.cut_at(self, gap: Size) -> Cut<K> {
     append_to_first: needed.filter(item => item >= gap),
   }
 }
+
+// Finds the gap that carries the fewest keys, among those at most `reach` from `wanted`. Of equals
+// it takes the nearest, and then the earlier. The list's ends divide nothing, so they're never
+// chosen, and the result is none if no other gap is in reach.
+pub fn Ties.best_gap(self, wanted: Size, reach: Size) -> Size? {
+  var best: Size? = none
+  for gap in max(wanted - reach, 1)..min(wanted + reach + 1, @size) {
+    if best is some(rival) and @damage(rival, wanted) <= @damage(gap, wanted) { continue }
+    best = gap
+  }
+
+  best
+}
+
+fn Ties.damage(self, gap: Size, wanted: Size) -> (Int, Int) {
+  (@live_count(gap), (gap - wanted).abs())
+}
+
+// Describes the cut at `best_gap`.
+pub fn Ties.best_cut(self, wanted: Size, reach: Size) -> Cut<K>? {
+  @cut_at(try @best_gap(wanted, reach))
+}
