@@ -163,3 +163,9 @@ fn Ties.damage(self, gap: Size, wanted: Size) -> (Int, Int) {
 pub fn Ties.best_cut(self, wanted: Size, reach: Size) -> Cut<K>? {
   @cut_at(try @best_gap(wanted, reach))
 }
+
+// The keys that are used, but that no item introduces or shares, in the order of their first uses.
+// They tie nothing together, and no repeated item can supply them.
+pub fn Ties.missing_keys(self) -> List<K> {
+  @lives.all.filter(life => life.last_provider is none).map(life => life.key)
+}
