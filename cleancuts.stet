@@ -6,8 +6,9 @@
 
 pub module
 
-import ./gaps { Gaps, Stretch }
-import ./lives { Life, Lives }
+import ./gaps { Gaps }
+import ./lives { Lives }
+import ./relations { Mention, mentions_by }
 
 // The keys that one item mentions. An item needs every item that introduces or shares one of its
 // keys, and two items are related if either needs the other.
@@ -36,27 +37,31 @@ pub data Cut<K: Key + Copy + Owned> {
 // Takes a list's keys an item at a time, so that the list itself needn't be in memory.
 pub type Builder<K: Key + Copy + Owned> { lives: Lives<K> }
 
-pub fn Builder.new() -> Builder<K> { Builder { lives: Lives.new() } }
+pub fn Builder.new() -> Builder<K> {
+  claim result.lives.item_count() == 0 and result.lives.mentions.is_empty()
+
+  Builder { lives: Lives.new() }
+}
 
 // Adds the list's next item.
 pub fn Builder.add(edit self, keys: Keys<K>) {
-  for key in keys.uses { @lives.mention(key, :use) }
-  for key in keys.introduces { @lives.mention(key, :introduce) }
-  for key in keys.shares { @lives.mention(key, :share) }
+  spec item = (old self).lives.item_count()
+
+  claim @lives.item_count() == item + 1
+  claim @lives.mentions == old @lives.mentions + mentions_in(keys, item)
+
+  @lives.mention_all(keys.uses, :use)
+  @lives.mention_all(keys.introduces, :introduce)
+  @lives.mention_all(keys.shares, :share)
   @lives.end_item()
 }
 
 pub fn Builder.finish(take self) -> Ties<K> {
-  size = @lives.item_count()
-  gaps = Gaps.new(size, @lives.all.map(stretch_of))
-  Ties { size, lives: take @lives, gaps }
-}
+  claim result.size == (old self).lives.item_count() and result.mentions() == old @lives.mentions
 
-fn stretch_of<K: Key + Copy + Owned>(life: Life<K>) -> Stretch {
-  Stretch {
-    first: life.first,
-    last: if life.last_provider is none { life.first } else { life.last },
-  }
+  size = @lives.item_count()
+  gaps = Gaps.new(size, @lives.all.map(life => @lives.stretch(life)))
+  Ties { size, lives: take @lives, gaps }
 }
 
 // What ties the items of one list together. It holds the keys, but not the items.
@@ -74,8 +79,18 @@ pub fn Ties.of<K: Key + Copy + Owned, T: Any, E>(
   items: [T],
   keys_of: fn(T) -> Keys<K> fails E,
 ) -> Ties<K> fails E {
+  claim if succeeds {
+    result.size == items.size and result.mentions() == mentions_of(items.map(item => keys_of(item)))
+  }
+
   var builder = Builder<K>.new()
-  for item in items { builder.add(keys_of(item)) }
+  for at, item in items {
+    invariant builder.lives.item_count() == at
+    invariant builder.lives.mentions == mentions_of(items[..at].map(each => keys_of(each)))
+
+    builder.add(keys_of(item))
+  }
+
   builder.finish()
 }
 
@@ -168,4 +183,20 @@ pub fn Ties.best_cut(self, wanted: Size, reach: Size) -> Cut<K>? {
 // They tie nothing together, and no repeated item can supply them.
 pub fn Ties.missing_keys(self) -> List<K> {
   @lives.all.filter(life => life.last_provider is none).map(life => life.key)
+}
+
+// The claims above are written in terms of these definitions and those in relations.stet.
+
+// The mentions that the ties were worked out from.
+spec fn Ties.mentions(self) -> [Mention<K>] { @lives.mentions }
+
+spec fn mentions_in<K: Key + Copy + Owned>(keys: Keys<K>, item: Size) -> [Mention<K>] {
+  mentions_by(item, keys.uses, :use)
+    + mentions_by(item, keys.introduces, :introduce)
+    + mentions_by(item, keys.shares, :share)
+}
+
+spec fn mentions_of<K: Key + Copy + Owned>(items: [Keys<K>]) -> [Mention<K>] {
+  last = items.last() else return []
+  mentions_of(items[..items.size - 1]) + mentions_in(last, items.size - 1)
 }

@@ -2,11 +2,12 @@
 // meaning of a key: it lasts until the key is introduced again. Only mentions in the same life can
 // be related.
 
-pub type Role = use | introduce | share
+import ./gaps { Stretch }
+import ./relations { Mention, Role, introductions, meaning, mentions_by }
 
 pub data Life<K: Key + Copy + Owned> {
   key: K,
-  // The first and the last item that mention it.
+  // The positions of its first and last links.
   first: Size,
   last: Size,
   // How often its key has been introduced, in this life and earlier ones.
@@ -26,32 +27,69 @@ pub type Lives<K: Key + Copy + Owned> {
   pub readonly links: List<Link>,
   // The position of each item's first link. The last is for the item that hasn't ended yet.
   starts: List<Size>,
+  // What each link was made from.
+  pub readonly mentions: ProofOnly<List<Mention<K>>>,
 }
+  claim @links.size == @mentions.size
+  claim are_grouped_by_item(@links, @starts)
+  claim have_ends(@all, @links)
+  claim are_successive(@all)
+  claim are_current(@current, @all, @mentions)
+  claim follow_mentions(@links, @all, @mentions)
+  claim are_chained(@links, @all, @mentions)
 
-pub fn Lives.new() -> Lives<K> { Lives { all: [], current: Map(), links: [], starts: [0] } }
+pub fn Lives.new() -> Lives<K> {
+  claim result.mentions.is_empty() and result.item_count() == 0
+
+  Lives { all: [], current: Map(), links: [], starts: [0], mentions: proof_only([]) }
+}
 
 // The number of items that have ended, which is also the number of the next one.
 pub fn Lives.item_count(self) -> Size { @starts.size - 1 }
 
-// Records that the next item mentions a key.
-pub fn Lives.mention(edit self, key: K, role: Role) {
+// Records that the next item mentions these keys.
+pub fn Lives.mention_all(edit self, keys: [K], role: Role) {
+  spec item = (old self).item_count()
+
+  claim @item_count() == item and @mentions == old @mentions + mentions_by(item, keys, role)
+
+  for at, key in keys {
+    invariant @item_count() == item
+    invariant @mentions == old @mentions + mentions_by(item, keys[..at], role)
+
+    @mention(key, role)
+  }
+}
+
+fn Lives.mention(edit self, key: K, role: Role) {
+  claim @mentions == old @mentions + [Mention { item: @item_count(), key, role }]
+  claim @item_count() == (old self).item_count()
+
   item = @item_count()
+  at = @links.size
   edit current = @current.get_or_insert(key, @all.size)
   is_new = current == @all.size
   earlier = if is_new { 0 } else { @all[current].introductions }
   if is_new or (role is :introduce and earlier > 0) {
     current = @all.size
-    @all.push(Life { key, first: item, last: item, introductions: earlier })
+    @all.push(Life { key, first: at, last: at, introductions: earlier })
   }
 
   edit life = @all[current]
   @links.push(Link { item, life: current, earlier_provider: life.last_provider })
-  life.last = item
+  life.last = at
   if role is :introduce { life.introductions += 1 }
-  if role is not :use { life.last_provider = @links.size - 1 }
+  if role is not :use { life.last_provider = at }
+  @mentions = proof_only(@mentions + [Mention { item, key, role }])
 }
 
 pub fn Lives.end_item(edit self) { @starts.push(@links.size) }
+
+// The items from a life's first mention to its last. If nothing provides it, it crosses no gap.
+pub fn Lives.stretch(self, life: Life<K>) -> Stretch {
+  first = @links[life.first].item
+  Stretch { first, last: if life.last_provider is none { first } else { @links[life.last].item } }
+}
 
 pub fn Lives.last_providing_item(self, life: Size) -> Size {
   @links[@all[life].last_provider else panic("only asked of a life that has a provider")].item
@@ -76,4 +114,100 @@ pub fn Lives.with_needs(self, items: [Size]) -> List<Size> {
   var in_order = found.keys()
   in_order.sort_by_int(item => item)
   in_order
+}
+
+// The rest of this file says how the fields of Lives fit together.
+
+spec fn are_grouped_by_item(links: [Link], starts: [Size]) -> Bool {
+  starts.size > 0
+    and starts[0] == 0
+    and (every start in starts { start <= links.size })
+    and (every link in links { link.item < starts.size })
+    and (every at, link in links {
+      every item, start in starts { (start <= at) == (item <= link.item) }
+    })
+    and every j in 0..links.size {
+      every i in 0..j { links[i].item <= links[j].item }
+    }
+}
+
+spec fn have_ends<K: Key + Copy + Owned>(all: [Life<K>], links: [Link]) -> Bool {
+  (every at, link in links {
+    link.life < all.size and all[link.life].first <= at <= all[link.life].last
+  })
+    and (every n, life in all {
+      life.first <= life.last < links.size
+        and links[life.first].life == n
+        and links[life.last].life == n
+    })
+}
+
+// Lives are in order, and each of a key's lives ends before its next one begins.
+spec fn are_successive<K: Key + Copy + Owned>(all: [Life<K>]) -> Bool {
+  every j in 0..all.size {
+    every i in 0..j {
+      all[i].first < all[j].first
+        and if all[i].key == all[j].key {
+          all[i].last < all[j].first and 1 <= all[i].introductions < all[j].introductions
+        }
+    }
+  }
+}
+
+spec fn are_current<K: Key + Copy + Owned>(
+  current: Map<K, Size>,
+  all: [Life<K>],
+  mentions: [Mention<K>],
+) -> Bool {
+  (every n, life in all { current.get(life.key) is some(latest) and n <= latest })
+    and every key, n in current {
+      n < all.size and all[n].key == key and all[n].introductions == introductions(mentions, key)
+    }
+}
+
+spec fn follow_mentions<K: Key + Copy + Owned>(
+  links: [Link],
+  all: [Life<K>],
+  mentions: [Mention<K>],
+) -> Bool {
+  links.size == mentions.size and every at, link in links {
+    link.item == mentions[at].item
+      and link.life < all.size
+      and all[link.life].key == mentions[at].key
+      and max(all[link.life].introductions, 1) == meaning(mentions, at)
+  }
+}
+
+spec fn are_chained<K: Key + Copy + Owned>(
+  links: [Link],
+  all: [Life<K>],
+  mentions: [Mention<K>],
+) -> Bool {
+  links.size == mentions.size
+    and (every at, link in links {
+      is_last_provider(links, mentions, link.life, at, link.earlier_provider)
+    })
+    and every n, life in all {
+      is_last_provider(links, mentions, n, links.size, life.last_provider)
+    }
+}
+
+// Whether `found` is the last link before `end` that introduces or shares this life, or none if
+// there's no such link.
+spec fn is_last_provider<K: Key + Copy + Owned>(
+  links: [Link],
+  mentions: [Mention<K>],
+  life: Int,
+  end: Int,
+  found: Size?,
+) -> Bool {
+  0 <= end <= links.size == mentions.size
+    and (if found is some(at) {
+      at < end and links[at].life == life and mentions[at].role is not :use
+    })
+    and every at in 0..end {
+      if links[at].life == life and mentions[at].role is not :use {
+        found is some(last) and at <= last
+      }
+    }
 }

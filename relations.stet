@@ -1,0 +1,32 @@
+// What it means for items to be related. The package's claims are written in these terms, which are
+// never compiled and share nothing with the code that they judge.
+
+pub type Role = use | introduce | share
+
+// A list is described by all its mentions of keys, in order.
+pub data Mention<K: Key + Copy + Owned> { item: Size, key: K, role: Role }
+
+pub spec fn mentions_by<K: Key + Copy + Owned>(item: Size, keys: [K], role: Role) -> [Mention<K>] {
+  keys.map(key => Mention { item, key, role })
+}
+
+pub spec fn introductions<K: Key + Copy + Owned>(mentions: [Mention<K>], key: K) -> Int {
+  mentions.count(mention => mention.key == key and mention.role is :introduce)
+}
+
+// Which introduction of its key a mention refers to, counting from 1: the latest, or else the
+// first.
+pub spec fn meaning<K: Key + Copy + Owned>(mentions: [Mention<K>], at: Int) -> Int {
+  require 0 <= at < mentions.size
+
+  max(introductions(mentions[..at + 1], mentions[at].key), 1)
+}
+
+// A mention needs each one that introduces or shares its key, in the same meaning.
+pub spec fn needs<K: Key + Copy + Owned>(mentions: [Mention<K>], at: Int, needed: Int) -> Bool {
+  0 <= at < mentions.size
+    and 0 <= needed < mentions.size
+    and mentions[needed].role is not :use
+    and mentions[at].key == mentions[needed].key
+    and meaning(mentions, at) == meaning(mentions, needed)
+}
