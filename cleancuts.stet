@@ -7,8 +7,8 @@
 pub module
 
 import ./gaps { Gaps }
-import ./lives { Lives }
-import ./relations { Mention, mentions_by }
+import ./lives { Lives, broken_is_crossed, crossed_is_broken }
+import ./relations { Mention, breaks_nothing, is_broken, key_crosses, mentions_by }
 
 // The keys that one item mentions. An item needs every item that introduces or shares one of its
 // keys, and two items are related if either needs the other.
@@ -36,6 +36,7 @@ pub data Cut<K: Key + Copy + Owned> {
 
 // Takes a list's keys an item at a time, so that the list itself needn't be in memory.
 pub type Builder<K: Key + Copy + Owned> { lives: Lives<K> }
+  claim @lives.is_between_items()
 
 pub fn Builder.new() -> Builder<K> {
   claim result.lives.item_count() == 0 and result.lives.mentions.is_empty()
@@ -60,7 +61,7 @@ pub fn Builder.finish(take self) -> Ties<K> {
   claim result.size == (old self).lives.item_count() and result.mentions() == old @lives.mentions
 
   size = @lives.item_count()
-  gaps = Gaps.new(size, @lives.all.map(life => @lives.stretch(life)))
+  gaps = Gaps.new(size, @lives.stretches())
   Ties { size, lives: take @lives, gaps }
 }
 
@@ -72,6 +73,8 @@ pub type Ties<K: Key + Copy + Owned> {
   // It has a stretch for each life.
   gaps: Gaps,
 }
+  claim @size == @lives.item_count() and @lives.is_between_items()
+  claim @gaps.counts.size == @size + 1 and @lives.are_stretches(@gaps.stretches)
 
 // Works out the ties of a list. `keys_of` is called once for each item, in order, and a failure of
 // it is passed on.
@@ -97,13 +100,16 @@ pub fn Ties.of<K: Key + Copy + Owned, T: Any, E>(
 // Whether a cut at this gap separates no related items. The list's two ends are always clean.
 pub fn Ties.is_clean(self, gap: Size) -> Bool {
   require gap <= @size
+  claim result == breaks_nothing(@mentions(), gap)
 
+  proof uncrossed_is_clean(self, gap)
   @live_count(gap) == 0
 }
 
 // The number of keys that relate an item before this gap to one after it.
 pub fn Ties.live_count(self, gap: Size) -> Int {
   require gap <= @size
+  claim result == @carried(gap).size
 
   @gaps.counts[gap]
 }
@@ -111,12 +117,46 @@ pub fn Ties.live_count(self, gap: Size) -> Int {
 // The keys that relate an item before this gap to one after it, each of them once.
 pub fn Ties.carried(self, gap: Size) -> List<K> {
   require gap <= @size
+  claim every key: K { result.has(key) == key_crosses(@mentions(), key, gap) }
+  claim every j in 0..result.size {
+    every i in 0..j { result[i] != result[j] }
+  }
 
-  @gaps.crossing(gap).map(life => @lives.all[life].key)
+  crossing = @gaps.crossing(gap)
+  keys = crossing.map(life => @lives.all[life].key)
+  prove every i, key in keys { key_crosses(@mentions(), key, gap) } by {
+    crossed_is_broken(@lives, @gaps.stretches, crossing[i], gap)
+  }
+
+  prove every at in 0..@mentions().size {
+    every needed in 0..@mentions().size {
+      if is_broken(@mentions(), at, needed, gap) { keys.has(@mentions()[at].key) }
+    }
+  } by {
+    broken_is_crossed(@lives, @gaps.stretches, at, needed, gap)
+  }
+
+  keys
 }
 
 // Divides the list at every clean cut. No piece is empty, so an empty list has none.
 pub fn Ties.pieces(self) -> List<Span> {
+  // They join back into the list.
+  claim result.is_empty() == (@size == 0)
+  claim every at, piece in result {
+    piece.start == (if at == 0 { 0 } else { result[at - 1].end })
+      and piece.start < piece.end
+      and (at < result.size - 1 or piece.end == @size)
+  }
+
+  // Each stands alone, and none contains a clean cut.
+  claim every piece in result {
+    breaks_nothing(@mentions(), piece.start)
+      and breaks_nothing(@mentions(), piece.end)
+      and every gap in piece.start + 1..piece.end { not breaks_nothing(@mentions(), gap) }
+  }
+
+  proof counts_say_what_is_clean(self)
   clean = @gaps.clean
   List.filled_by(clean.size - 1, at => Span { start: clean[at], end: clean[at + 1] })
 }
@@ -125,7 +165,19 @@ pub fn Ties.pieces(self) -> List<Span> {
 // alone, so it stays as it is.
 pub fn Ties.widen(self, selection: Span) -> Span {
   require selection.end <= @size
+  claim result.start <= selection.start and selection.end <= result.end <= @size
+  claim if selection.start == selection.end {
+    result == selection
+  } else {
+    breaks_nothing(@mentions(), result.start)
+      and breaks_nothing(@mentions(), result.end)
+      and (every gap in result.start + 1..selection.start + 1 {
+        not breaks_nothing(@mentions(), gap)
+      })
+      and every gap in selection.end..result.end { not breaks_nothing(@mentions(), gap) }
+  }
 
+  proof counts_say_what_is_clean(self)
   if selection.start == selection.end { return selection }
   Span {
     start: @gaps.clean_at_or_before(selection.start),
@@ -199,4 +251,31 @@ spec fn mentions_in<K: Key + Copy + Owned>(keys: Keys<K>, item: Size) -> [Mentio
 spec fn mentions_of<K: Key + Copy + Owned>(items: [Keys<K>]) -> [Mention<K>] {
   last = items.last() else return []
   mentions_of(items[..items.size - 1]) + mentions_in(last, items.size - 1)
+}
+
+proof fn uncrossed_is_clean<K: Key + Copy + Owned>(ties: Ties<K>, gap: Int) {
+  require 0 <= gap <= ties.size
+  claim (ties.gaps.counts[gap] == 0) == breaks_nothing(ties.mentions(), gap)
+
+  mentions = ties.mentions()
+  stretches = ties.gaps.stretches
+  if stretches.find_where(stretch => stretch.crosses(gap)) is some(life) {
+    crossed_is_broken(ties.lives, stretches, life, gap)
+  } else {
+    prove every at in 0..mentions.size {
+      every needed in 0..mentions.size { not is_broken(mentions, at, needed, gap) }
+    } by {
+      if is_broken(mentions, at, needed, gap) {
+        broken_is_crossed(ties.lives, stretches, at, needed, gap)
+      }
+    }
+  }
+}
+
+proof fn counts_say_what_is_clean<K: Key + Copy + Owned>(ties: Ties<K>) {
+  claim every gap, count in ties.gaps.counts {
+    (count == 0) == breaks_nothing(ties.mentions(), gap)
+  } by {
+    uncrossed_is_clean(ties, gap)
+  }
 }

@@ -2,8 +2,10 @@
 // meaning of a key: it lasts until the key is introduced again. Only mentions in the same life can
 // be related.
 
-import ./gaps { Stretch }
-import ./relations { Mention, Role, introductions, meaning, mentions_by }
+import ./gaps { Stretch, are_in_order }
+import ./relations {
+  Mention, Role, introductions, is_broken, key_crosses, meaning, mentions_by, needs,
+}
 
 pub data Life<K: Key + Copy + Owned> {
   key: K,
@@ -39,7 +41,7 @@ pub type Lives<K: Key + Copy + Owned> {
   claim are_chained(@links, @all, @mentions)
 
 pub fn Lives.new() -> Lives<K> {
-  claim result.mentions.is_empty() and result.item_count() == 0
+  claim result.mentions.is_empty() and result.item_count() == 0 and result.is_between_items()
 
   Lives { all: [], current: Map(), links: [], starts: [0], mentions: proof_only([]) }
 }
@@ -83,12 +85,25 @@ fn Lives.mention(edit self, key: K, role: Role) {
   @mentions = proof_only(@mentions + [Mention { item, key, role }])
 }
 
-pub fn Lives.end_item(edit self) { @starts.push(@links.size) }
+pub fn Lives.end_item(edit self) {
+  claim @item_count() == (old self).item_count() + 1 and @mentions == old @mentions
+  claim @is_between_items()
 
-// The items from a life's first mention to its last. If nothing provides it, it crosses no gap.
-pub fn Lives.stretch(self, life: Life<K>) -> Stretch {
-  first = @links[life.first].item
-  Stretch { first, last: if life.last_provider is none { first } else { @links[life.last].item } }
+  @starts.push(@links.size)
+}
+
+// For each life, the items from its first mention to its last. If nothing provides a life, its
+// stretch crosses no gap.
+pub fn Lives.stretches(self) -> List<Stretch> {
+  claim @are_stretches(result) and are_in_order(result)
+  claim if @is_between_items() {
+    every stretch in result { stretch.last < @item_count() }
+  }
+
+  @all.map(life => {
+    first = @links[life.first].item
+    Stretch { first, last: if life.last_provider is none { first } else { @links[life.last].item } }
+  })
 }
 
 pub fn Lives.last_providing_item(self, life: Size) -> Size {
@@ -114,6 +129,58 @@ pub fn Lives.with_needs(self, items: [Size]) -> List<Size> {
   var in_order = found.keys()
   in_order.sort_by_int(item => item)
   in_order
+}
+
+pub spec fn Lives.is_between_items(self) -> Bool {
+  every link in @links { link.item < @starts.size - 1 }
+}
+
+pub spec fn Lives.are_stretches(self, stretches: [Stretch]) -> Bool {
+  stretches.size == @all.size and every n, life in @all {
+    stretches[n].first == @links[life.first].item
+      and stretches[n].last
+        == @links[if life.last_provider is none { life.first } else { life.last }].item
+  }
+}
+
+pub proof fn needs_are_within_lives<K: Key + Copy + Owned>(lives: Lives<K>, at: Int, needed: Int) {
+  require 0 <= at < lives.links.size, 0 <= needed < lives.links.size
+  claim needs(lives.mentions, at, needed)
+    == (lives.links[at].life == lives.links[needed].life
+      and lives.mentions[needed].role is not :use)
+}
+
+// A relation that a cut breaks is in a life whose stretch crosses the cut.
+pub proof fn broken_is_crossed<K: Key + Copy + Owned>(
+  lives: Lives<K>,
+  stretches: [Stretch],
+  at: Int,
+  needed: Int,
+  gap: Int,
+) {
+  require lives.are_stretches(stretches), is_broken(lives.mentions, at, needed, gap)
+  claim stretches[lives.links[at].life].crosses(gap)
+
+  needs_are_within_lives(lives, at, needed)
+}
+
+// If a life's stretch crosses a cut, one of its ends is cut off from its last provider.
+pub proof fn crossed_is_broken<K: Key + Copy + Owned>(
+  lives: Lives<K>,
+  stretches: [Stretch],
+  n: Int,
+  gap: Int,
+) {
+  require lives.are_stretches(stretches), 0 <= n < stretches.size, stretches[n].crosses(gap)
+  claim key_crosses(lives.mentions, lives.all[n].key, gap)
+
+  life = lives.all[n]
+  if life.last_provider is some(provider) {
+    needs_are_within_lives(lives, life.first, provider)
+    needs_are_within_lives(lives, life.last, provider)
+    prove is_broken(lives.mentions, life.first, provider, gap)
+      or is_broken(lives.mentions, life.last, provider, gap)
+  }
 }
 
 // The rest of this file says how the fields of Lives fit together.

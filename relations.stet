@@ -30,3 +30,27 @@ pub spec fn needs<K: Key + Copy + Owned>(mentions: [Mention<K>], at: Int, needed
     and mentions[at].key == mentions[needed].key
     and meaning(mentions, at) == meaning(mentions, needed)
 }
+
+// Whether one mention needs the other, and a cut at this gap would put them in different parts.
+pub spec fn is_broken<K: Key + Copy + Owned>(
+  mentions: [Mention<K>],
+  at: Int,
+  needed: Int,
+  gap: Int,
+) -> Bool {
+  needs(mentions, at, needed) and (mentions[at].item < gap) != (mentions[needed].item < gap)
+}
+
+pub spec fn breaks_nothing<K: Key + Copy + Owned>(mentions: [Mention<K>], gap: Int) -> Bool {
+  every at in 0..mentions.size {
+    every needed in 0..mentions.size { not is_broken(mentions, at, needed, gap) }
+  }
+}
+
+pub spec fn key_crosses<K: Key + Copy + Owned>(mentions: [Mention<K>], key: K, gap: Int) -> Bool {
+  any at in 0..mentions.size {
+    any needed in 0..mentions.size {
+      is_broken(mentions, at, needed, gap) and mentions[at].key == key
+    }
+  }
+}
