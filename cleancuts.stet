@@ -213,8 +213,19 @@ pub fn Ties.cut_at(self, gap: Size) -> Cut<K> {
 // it takes the nearest, and then the earlier. The list's ends divide nothing, so they're never
 // chosen, and the result is none if no other gap is in reach.
 pub fn Ties.best_gap(self, wanted: Size, reach: Size) -> Size? {
+  claim if result is some(found) { 0 < found < @size and (found - wanted).abs() <= reach }
+  claim every gap in 1..@size {
+    if (gap - wanted).abs() <= reach { result is some(found) and @is_no_worse(found, gap, wanted) }
+  }
+
   var best: Size? = none
-  for gap in max(wanted - reach, 1)..min(wanted + reach + 1, @size) {
+  first = max(wanted - reach, 1)
+  for gap in first..min(wanted + reach + 1, @size) {
+    invariant if best is some(found) { first <= found < gap }
+    invariant every passed in first..gap {
+      best is some(found) and @is_no_worse(found, passed, wanted)
+    }
+
     if best is some(rival) and @damage(rival, wanted) <= @damage(gap, wanted) { continue }
     best = gap
   }
@@ -228,6 +239,12 @@ fn Ties.damage(self, gap: Size, wanted: Size) -> (Int, Int) {
 
 // Describes the cut at `best_gap`.
 pub fn Ties.best_cut(self, wanted: Size, reach: Size) -> Cut<K>? {
+  claim if @best_gap(wanted, reach) is some(gap) {
+    result is some(cut) and cut == @cut_at(gap)
+  } else {
+    result is none
+  }
+
   @cut_at(try @best_gap(wanted, reach))
 }
 
@@ -241,6 +258,14 @@ pub fn Ties.missing_keys(self) -> List<K> {
 
 // The mentions that the ties were worked out from.
 spec fn Ties.mentions(self) -> [Mention<K>] { @lives.mentions }
+
+// Whether a gap has fewer live keys than another, or as many and is nearer, or else isn't later.
+spec fn Ties.is_no_worse(self, gap: Int, other: Int, wanted: Int) -> Bool {
+  0 <= gap <= @size
+    and 0 <= other <= @size
+    and (@live_count(gap), (gap - wanted).abs(), gap)
+      <= (@live_count(other), (other - wanted).abs(), other)
+}
 
 spec fn mentions_in<K: Key + Copy + Owned>(keys: Keys<K>, item: Size) -> [Mention<K>] {
   mentions_by(item, keys.uses, :use)
