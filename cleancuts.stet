@@ -6,9 +6,11 @@
 
 pub module
 
-import ./gaps { Gaps }
+import ./gaps { Gaps, is_rising }
 import ./lives { Lives, broken_is_crossed, crossed_is_broken }
-import ./relations { Mention, breaks_nothing, is_broken, key_crosses, mentions_by }
+import ./relations {
+  includes, is_forced, stands_alone, Mention, breaks_nothing, is_broken, key_crosses, mentions_by,
+}
 
 // The keys that one item mentions. An item needs every item that introduces or shares one of its
 // keys, and two items are related if either needs the other.
@@ -189,6 +191,8 @@ pub fn Ties.widen(self, selection: Span) -> Span {
 // no repeats. Unlike `widen`, it leaves out the items in between.
 pub fn Ties.with_needs(self, selection: [Size]) -> List<Size> {
   require every item in selection { item < @size }
+  claim is_rising(result) and includes(result, selection) and stands_alone(@mentions(), result)
+  claim every item in result { item < @size and is_forced(@mentions(), selection, item) }
 
   @lives.with_needs(selection)
 }

@@ -2,9 +2,10 @@
 // meaning of a key: it lasts until the key is introduced again. Only mentions in the same life can
 // be related.
 
-import ./gaps { Stretch, are_in_order }
+import ./gaps { Stretch, are_in_order, is_rising }
 import ./relations {
-  Mention, Role, introductions, is_broken, key_crosses, meaning, mentions_by, needs,
+  includes, is_forced, stands_alone, Mention, Role, introductions, is_broken, key_crosses, meaning,
+  mentions_by, needs,
 }
 
 pub data Life<K: Key + Copy + Owned> {
@@ -112,23 +113,118 @@ pub fn Lives.last_providing_item(self, life: Size) -> Size {
 
 // Returns these items and all that they need, directly or not, in order.
 pub fn Lives.with_needs(self, items: [Size]) -> List<Size> {
+  proved require @is_between_items() and every item in items { item < @item_count() }
+  claim is_rising(result) and includes(result, items) and stands_alone(@mentions, result)
+  claim every item in result { item < @item_count() and is_forced(@mentions, items, item) }
+
   var found = Set.of(items), pending = found.keys(), followed = Set<Size>()
   while pending.pop() is some(item) {
-    for link in @links[@starts[item]..@starts[item + 1]] {
-      // Following each life once keeps a transaction of n items from taking n * n steps.
-      if not followed.add(link.life) { continue }
-      var next = @all[link.life].last_provider
-      while next is some(at) {
-        provider = @links[at]
-        if found.add(provider.item) { pending.push(provider.item) }
-        next = provider.earlier_provider
+    invariant @is_on_track(items, found, pending, followed)
+    invariant every link in @links {
+      if found.has(link.item) { pending.has(link.item) or followed.has(link.life) }
+    }
+
+    for at in @starts[item]..@starts[item + 1] {
+      invariant found.has(item) and @is_on_track(items, found, pending, followed)
+      invariant every i, link in @links {
+        if found.has(link.item) {
+          pending.has(link.item) or followed.has(link.life) or (link.item == item and i >= at)
+        }
       }
+
+      // Following each life once keeps a transaction of n items from taking n * n steps.
+      life = @links[at].life
+      proof providers_are_forced(self, items, at)
+      if followed.add(life) { @add_providers(life, edit found, edit pending) }
     }
   }
 
   var in_order = found.keys()
   in_order.sort_by_int(item => item)
+  prove is_rising(in_order)
+  prove every at in 0..@links.size {
+    every needed in 0..@links.size {
+      if needs(@mentions, at, needed) and found.has(@mentions[at].item) {
+        found.has(@mentions[needed].item)
+      }
+    }
+  } by {
+    needs_are_within_lives(self, at, needed)
+  }
+
   in_order
+}
+
+// Adds a life's providers to `found`, and those that weren't there to `pending` too.
+fn Lives.add_providers(self, life: Size, edit found: Set<Size>, edit pending: List<Size>) {
+  claim every at, link in @links {
+    if @provides(at, life) { found.has(link.item) }
+  }
+
+  claim @has_grown(life, old found, old pending, found, pending)
+
+  var next = @all[life].last_provider
+  while next is some(at) {
+    invariant if next is some(link) { @provides(link, life) }
+    invariant every i, link in @links {
+      if @provides(i, life) { found.has(link.item) or (next is some(last) and i <= last) }
+    }
+
+    invariant @has_grown(life, old found, old pending, found, pending)
+
+    provider = @links[at]
+    if found.add(provider.item) { pending.push(provider.item) }
+    next = provider.earlier_provider
+  }
+}
+
+pub spec fn Lives.provides(self, at: Int, life: Int) -> Bool {
+  0 <= at < @links.size and @links[at].life == life and @mentions[at].role is not :use
+}
+
+// Whether a search has found nothing needless, and has every provider of the lives that it
+// followed.
+spec fn Lives.is_on_track(
+  self,
+  items: [Size],
+  found: Set<Size>,
+  pending: [Size],
+  followed: Set<Size>,
+) -> Bool {
+  (every item in items { found.has(item) })
+    and (every item in pending { found.has(item) })
+    and (every item in found { item < @item_count() and is_forced(@mentions, items, item) })
+    and every at, link in @links {
+      if followed.has(link.life) and @mentions[at].role is not :use { found.has(link.item) }
+    }
+}
+
+// Whether nothing was lost, and all that's new provides this life and is both found and pending.
+spec fn Lives.has_grown(
+  self,
+  life: Int,
+  old_found: Set<Size>,
+  old_pending: [Size],
+  found: Set<Size>,
+  pending: [Size],
+) -> Bool {
+  (every item in old_found { found.has(item) })
+    and (every item in old_pending { pending.has(item) })
+    and (every item in pending { old_pending.has(item) or found.has(item) })
+    and every item in found {
+      old_found.has(item)
+        or (pending.has(item)
+          and any at, link in @links { link.item == item and @provides(at, life) })
+    }
+}
+
+proof fn providers_are_forced<K: Key + Copy + Owned>(lives: Lives<K>, items: [Size], at: Int) {
+  require 0 <= at < lives.links.size, is_forced(lives.mentions, items, lives.links[at].item)
+  claim every needed, link in lives.links {
+    if lives.provides(needed, lives.links[at].life) { is_forced(lives.mentions, items, link.item) }
+  } by {
+    needs_are_within_lives(lives, at, needed)
+  }
 }
 
 pub spec fn Lives.is_between_items(self) -> Bool {

@@ -54,3 +54,29 @@ pub spec fn key_crosses<K: Key + Copy + Owned>(mentions: [Mention<K>], key: K, g
     }
   }
 }
+
+// Whether these items include all that they need.
+pub spec fn stands_alone<K: Key + Copy + Owned>(mentions: [Mention<K>], items: [Size]) -> Bool {
+  every at in 0..mentions.size {
+    every needed in 0..mentions.size {
+      if needs(mentions, at, needed) and items.has(mentions[at].item) {
+        items.has(mentions[needed].item)
+      }
+    }
+  }
+}
+
+pub spec fn includes(items: [Size], part: [Size]) -> Bool {
+  every item in part { items.has(item) }
+}
+
+// Whether no selection that includes `selected` can stand alone without this item.
+pub spec fn is_forced<K: Key + Copy + Owned>(
+  mentions: [Mention<K>],
+  selected: [Size],
+  item: Size,
+) -> Bool {
+  every other: List<Size> {
+    if includes(other, selected) and stands_alone(mentions, other) { other.has(item) }
+  }
+}
