@@ -7,9 +7,10 @@
 pub module
 
 import ./gaps { Gaps, is_rising }
-import ./lives { Lives, broken_is_crossed, crossed_is_broken }
+import ./lives { Lives, broken_is_crossed, crossed_is_broken, needs_are_within_lives }
 import ./relations {
-  includes, is_forced, stands_alone, Mention, breaks_nothing, is_broken, key_crosses, mentions_by,
+  needs, includes, is_forced, stands_alone, Mention, breaks_nothing, is_broken, key_crosses,
+  mentions_by,
 }
 
 // The keys that one item mentions. An item needs every item that introduces or shares one of its
@@ -201,16 +202,45 @@ pub fn Ties.with_needs(self, selection: [Size]) -> List<Size> {
 pub fn Ties.cut_at(self, gap: Size) -> Cut<K> {
   require gap <= @size
 
-  // Both parts mention each life that crosses, so both need all of its providers. Any one of those
-  // leads to the rest.
-  providers = @gaps.crossing(gap).map(life => @lives.last_providing_item(life))
-  needed = @lives.with_needs(providers)
-  Cut {
-    gap,
-    carried: @carried(gap),
-    prepend_to_second: needed.filter(item => item < gap),
-    append_to_first: needed.filter(item => item >= gap),
+  spec first = items_in(0, gap)
+  spec second = items_in(gap, @size)
+
+  claim result.gap == gap and result.carried == @carried(gap)
+  claim is_rising(result.prepend_to_second) and is_rising(result.append_to_first)
+  claim stands_alone(@mentions(), first + result.append_to_first)
+  claim stands_alone(@mentions(), result.prepend_to_second + second)
+  claim every item in result.append_to_first {
+    gap <= item < @size and is_forced(@mentions(), first, item)
   }
+
+  claim every item in result.prepend_to_second {
+    item < gap and is_forced(@mentions(), second, item)
+  }
+
+  needed = @needed_by_both_parts(gap)
+  prepend_to_second = needed.filter(item => item < gap)
+  append_to_first = needed.filter(item => item >= gap)
+  proof part_stands_alone(self, gap, needed, first + append_to_first, true)
+  proof part_stands_alone(self, gap, needed, prepend_to_second + second, false)
+  Cut { gap, carried: @carried(gap), prepend_to_second, append_to_first }
+}
+
+// Both parts mention each life that crosses a cut, so both need all of its providers.
+fn Ties.needed_by_both_parts(self, gap: Size) -> List<Size> {
+  proved require gap <= @size
+  claim is_rising(result) and stands_alone(@mentions(), result) and mends(@mentions(), gap, result)
+  claim every item in result { item < @size and @both_parts_need(gap, item) }
+
+  // Any one of a life's providers leads to the rest.
+  crossing = @gaps.crossing(gap)
+  providers = crossing.map(life => @lives.last_providing_item(life))
+  prove every i, item in providers { item < @size and @both_parts_need(gap, item) } by {
+    both_parts_need_provider(self, gap, crossing[i])
+  }
+
+  needed = @lives.with_needs(providers)
+  proof providers_mend(self, gap, needed)
+  needed
 }
 
 // Finds the gap that carries the fewest keys, among those at most `reach` from `wanted`. Of equals
@@ -271,6 +301,13 @@ spec fn Ties.is_no_worse(self, gap: Int, other: Int, wanted: Int) -> Bool {
       <= (@live_count(other), (other - wanted).abs(), other)
 }
 
+spec fn items_in(start: Size, end: Size) -> [Size] {
+  decreases end
+  claim every item: Size { result.has(item) == (start <= item < end) }
+
+  if end <= start { [] } else { items_in(start, end - 1) + [end - 1] }
+}
+
 spec fn mentions_in<K: Key + Copy + Owned>(keys: Keys<K>, item: Size) -> [Mention<K>] {
   mentions_by(item, keys.uses, :use)
     + mentions_by(item, keys.introduces, :introduce)
@@ -307,4 +344,75 @@ proof fn counts_say_what_is_clean<K: Key + Copy + Owned>(ties: Ties<K>) {
   } by {
     uncrossed_is_clean(ties, gap)
   }
+}
+
+spec fn Ties.both_parts_need(self, gap: Size, item: Size) -> Bool {
+  is_forced(@mentions(), items_in(0, gap), item)
+    and is_forced(@mentions(), items_in(gap, @size), item)
+}
+
+// Whether these items include the needed end of each relation that a cut breaks.
+spec fn mends<K: Key + Copy + Owned>(mentions: [Mention<K>], gap: Int, items: [Size]) -> Bool {
+  every at in 0..mentions.size {
+    every needed in 0..mentions.size {
+      if is_broken(mentions, at, needed, gap) { items.has(mentions[needed].item) }
+    }
+  }
+}
+
+proof fn both_parts_need_provider<K: Key + Copy + Owned>(ties: Ties<K>, gap: Size, n: Size) {
+  require n < ties.lives.all.size, ties.gaps.stretches[n].crosses(gap)
+  claim ties.lives.all[n].last_provider is some(provider)
+    and ties.both_parts_need(gap, ties.lives.links[provider].item)
+
+  life = ties.lives.all[n]
+  if life.last_provider is some(provider) {
+    needs_are_within_lives(ties.lives, life.first, provider)
+    needs_are_within_lives(ties.lives, life.last, provider)
+    prove items_in(0, gap).has(ties.mentions()[life.first].item)
+    prove items_in(gap, ties.size).has(ties.mentions()[life.last].item)
+  }
+}
+
+proof fn providers_mend<K: Key + Copy + Owned>(ties: Ties<K>, gap: Size, items: [Size]) {
+  require stands_alone(ties.mentions(), items)
+  require every n, life in ties.lives.all {
+    if ties.gaps.stretches[n].crosses(gap) and life.last_provider is some(provider) {
+      items.has(ties.lives.links[provider].item)
+    }
+  }
+
+  claim mends(ties.mentions(), gap, items)
+
+  mentions = ties.mentions()
+  prove every at in 0..mentions.size {
+    every needed in 0..mentions.size {
+      if is_broken(mentions, at, needed, gap) { items.has(mentions[needed].item) }
+    }
+  } by {
+    broken_is_crossed(ties.lives, ties.gaps.stretches, at, needed, gap)
+    needs_are_within_lives(ties.lives, at, needed)
+    if ties.lives.all[ties.lives.links[at].life].last_provider is some(provider) {
+      needs_are_within_lives(ties.lives, provider, needed)
+    }
+  }
+}
+
+proof fn part_stands_alone<K: Key + Copy + Owned>(
+  ties: Ties<K>,
+  gap: Size,
+  needed: [Size],
+  part: [Size],
+  is_first: Bool,
+) {
+  require stands_alone(ties.mentions(), needed), mends(ties.mentions(), gap, needed)
+  require every item: Size {
+    if item < ties.size {
+      part.has(item) == ((item < gap) == is_first or needed.has(item))
+    }
+  }
+
+  claim stands_alone(ties.mentions(), part)
+
+  prove every mention in ties.mentions() { mention.item < ties.size }
 }
