@@ -2,6 +2,8 @@
 // meaning of a key: it lasts until the key is introduced again. Only mentions in the same life can
 // be related.
 
+part proofs/lives
+
 import ./gaps { Stretch, are_in_order, is_rising }
 import ./relations {
   includes, is_forced, stands_alone, Mention, Role, introductions, is_broken, key_crosses, meaning,
@@ -176,201 +178,4 @@ fn Lives.add_providers(self, life: Size, edit found: Set<Size>, edit pending: Li
     if found.add(provider.item) { pending.push(provider.item) }
     next = provider.earlier_provider
   }
-}
-
-pub spec fn Lives.provides(self, at: Int, life: Int) -> Bool {
-  0 <= at < @links.size and @links[at].life == life and @mentions[at].role is not :use
-}
-
-// Whether a search has found nothing needless, and has every provider of the lives that it
-// followed.
-spec fn Lives.is_on_track(
-  self,
-  items: [Size],
-  found: Set<Size>,
-  pending: [Size],
-  followed: Set<Size>,
-) -> Bool {
-  (every item in items { found.has(item) })
-    and (every item in pending { found.has(item) })
-    and (every item in found { item < @item_count() and is_forced(@mentions, items, item) })
-    and every at, link in @links {
-      if followed.has(link.life) and @mentions[at].role is not :use { found.has(link.item) }
-    }
-}
-
-// Whether nothing was lost, and all that's new provides this life and is both found and pending.
-spec fn Lives.has_grown(
-  self,
-  life: Int,
-  old_found: Set<Size>,
-  old_pending: [Size],
-  found: Set<Size>,
-  pending: [Size],
-) -> Bool {
-  (every item in old_found { found.has(item) })
-    and (every item in old_pending { pending.has(item) })
-    and (every item in pending { old_pending.has(item) or found.has(item) })
-    and every item in found {
-      old_found.has(item)
-        or (pending.has(item)
-          and any at, link in @links { link.item == item and @provides(at, life) })
-    }
-}
-
-proof fn providers_are_forced<K: Key + Copy + Owned>(lives: Lives<K>, items: [Size], at: Int) {
-  require 0 <= at < lives.links.size, is_forced(lives.mentions, items, lives.links[at].item)
-  claim every needed, link in lives.links {
-    if lives.provides(needed, lives.links[at].life) { is_forced(lives.mentions, items, link.item) }
-  } by {
-    needs_are_within_lives(lives, at, needed)
-  }
-}
-
-pub spec fn Lives.is_between_items(self) -> Bool {
-  every link in @links { link.item < @starts.size - 1 }
-}
-
-pub spec fn Lives.are_stretches(self, stretches: [Stretch]) -> Bool {
-  stretches.size == @all.size and every n, life in @all {
-    stretches[n].first == @links[life.first].item
-      and stretches[n].last
-        == @links[if life.last_provider is none { life.first } else { life.last }].item
-  }
-}
-
-pub proof fn needs_are_within_lives<K: Key + Copy + Owned>(lives: Lives<K>, at: Int, needed: Int) {
-  require 0 <= at < lives.links.size, 0 <= needed < lives.links.size
-  claim needs(lives.mentions, at, needed)
-    == (lives.links[at].life == lives.links[needed].life
-      and lives.mentions[needed].role is not :use)
-}
-
-// A relation that a cut breaks is in a life whose stretch crosses the cut.
-pub proof fn broken_is_crossed<K: Key + Copy + Owned>(
-  lives: Lives<K>,
-  stretches: [Stretch],
-  at: Int,
-  needed: Int,
-  gap: Int,
-) {
-  require lives.are_stretches(stretches), is_broken(lives.mentions, at, needed, gap)
-  claim stretches[lives.links[at].life].crosses(gap)
-
-  needs_are_within_lives(lives, at, needed)
-}
-
-// If a life's stretch crosses a cut, one of its ends is cut off from its last provider.
-pub proof fn crossed_is_broken<K: Key + Copy + Owned>(
-  lives: Lives<K>,
-  stretches: [Stretch],
-  n: Int,
-  gap: Int,
-) {
-  require lives.are_stretches(stretches), 0 <= n < stretches.size, stretches[n].crosses(gap)
-  claim key_crosses(lives.mentions, lives.all[n].key, gap)
-
-  life = lives.all[n]
-  if life.last_provider is some(provider) {
-    needs_are_within_lives(lives, life.first, provider)
-    needs_are_within_lives(lives, life.last, provider)
-    prove is_broken(lives.mentions, life.first, provider, gap)
-      or is_broken(lives.mentions, life.last, provider, gap)
-  }
-}
-
-// The rest of this file says how the fields of Lives fit together.
-
-spec fn are_grouped_by_item(links: [Link], starts: [Size]) -> Bool {
-  starts.size > 0
-    and starts[0] == 0
-    and (every start in starts { start <= links.size })
-    and (every link in links { link.item < starts.size })
-    and (every at, link in links {
-      every item, start in starts { (start <= at) == (item <= link.item) }
-    })
-    and every j in 0..links.size {
-      every i in 0..j { links[i].item <= links[j].item }
-    }
-}
-
-spec fn have_ends<K: Key + Copy + Owned>(all: [Life<K>], links: [Link]) -> Bool {
-  (every at, link in links {
-    link.life < all.size and all[link.life].first <= at <= all[link.life].last
-  })
-    and (every n, life in all {
-      life.first <= life.last < links.size
-        and links[life.first].life == n
-        and links[life.last].life == n
-    })
-}
-
-// Lives are in order, and each of a key's lives ends before its next one begins.
-spec fn are_successive<K: Key + Copy + Owned>(all: [Life<K>]) -> Bool {
-  every j in 0..all.size {
-    every i in 0..j {
-      all[i].first < all[j].first
-        and if all[i].key == all[j].key {
-          all[i].last < all[j].first and 1 <= all[i].introductions < all[j].introductions
-        }
-    }
-  }
-}
-
-spec fn are_current<K: Key + Copy + Owned>(
-  current: Map<K, Size>,
-  all: [Life<K>],
-  mentions: [Mention<K>],
-) -> Bool {
-  (every n, life in all { current.get(life.key) is some(latest) and n <= latest })
-    and every key, n in current {
-      n < all.size and all[n].key == key and all[n].introductions == introductions(mentions, key)
-    }
-}
-
-spec fn follow_mentions<K: Key + Copy + Owned>(
-  links: [Link],
-  all: [Life<K>],
-  mentions: [Mention<K>],
-) -> Bool {
-  links.size == mentions.size and every at, link in links {
-    link.item == mentions[at].item
-      and link.life < all.size
-      and all[link.life].key == mentions[at].key
-      and max(all[link.life].introductions, 1) == meaning(mentions, at)
-  }
-}
-
-spec fn are_chained<K: Key + Copy + Owned>(
-  links: [Link],
-  all: [Life<K>],
-  mentions: [Mention<K>],
-) -> Bool {
-  links.size == mentions.size
-    and (every at, link in links {
-      is_last_provider(links, mentions, link.life, at, link.earlier_provider)
-    })
-    and every n, life in all {
-      is_last_provider(links, mentions, n, links.size, life.last_provider)
-    }
-}
-
-// Whether `found` is the last link before `end` that introduces or shares this life, or none if
-// there's no such link.
-spec fn is_last_provider<K: Key + Copy + Owned>(
-  links: [Link],
-  mentions: [Mention<K>],
-  life: Int,
-  end: Int,
-  found: Size?,
-) -> Bool {
-  0 <= end <= links.size == mentions.size
-    and (if found is some(at) {
-      at < end and links[at].life == life and mentions[at].role is not :use
-    })
-    and every at in 0..end {
-      if links[at].life == life and mentions[at].role is not :use {
-        found is some(last) and at <= last
-      }
-    }
 }

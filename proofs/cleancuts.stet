@@ -1,0 +1,101 @@
+// The lemmas behind the claims in cleancuts.stet.
+
+part of cleancuts
+
+proof fn uncrossed_is_clean<K: Key + Copy + Owned>(ties: Ties<K>, gap: Int) {
+  require 0 <= gap <= ties.size
+  claim (ties.gaps.counts[gap] == 0) == breaks_nothing(ties.mentions(), gap)
+
+  mentions = ties.mentions()
+  stretches = ties.gaps.stretches
+  if stretches.find_where(stretch => stretch.crosses(gap)) is some(life) {
+    crossed_is_broken(ties.lives, stretches, life, gap)
+  } else {
+    prove every at in 0..mentions.size {
+      every needed in 0..mentions.size { not is_broken(mentions, at, needed, gap) }
+    } by {
+      if is_broken(mentions, at, needed, gap) {
+        broken_is_crossed(ties.lives, stretches, at, needed, gap)
+      }
+    }
+  }
+}
+
+proof fn counts_say_what_is_clean<K: Key + Copy + Owned>(ties: Ties<K>) {
+  claim every gap, count in ties.gaps.counts {
+    (count == 0) == breaks_nothing(ties.mentions(), gap)
+  } by {
+    uncrossed_is_clean(ties, gap)
+  }
+}
+
+spec fn Ties.both_parts_need(self, gap: Size, item: Size) -> Bool {
+  is_forced(@mentions(), items_in(0, gap), item)
+    and is_forced(@mentions(), items_in(gap, @size), item)
+}
+
+// Whether these items include the needed end of each relation that a cut breaks.
+spec fn mends<K: Key + Copy + Owned>(mentions: [Mention<K>], gap: Int, items: [Size]) -> Bool {
+  every at in 0..mentions.size {
+    every needed in 0..mentions.size {
+      if is_broken(mentions, at, needed, gap) { items.has(mentions[needed].item) }
+    }
+  }
+}
+
+proof fn both_parts_need_provider<K: Key + Copy + Owned>(ties: Ties<K>, gap: Size, n: Size) {
+  require n < ties.lives.all.size, ties.gaps.stretches[n].crosses(gap)
+  claim ties.lives.all[n].last_provider is some(provider)
+    and ties.both_parts_need(gap, ties.lives.links[provider].item)
+
+  life = ties.lives.all[n]
+  if life.last_provider is some(provider) {
+    needs_are_within_lives(ties.lives, life.first, provider)
+    needs_are_within_lives(ties.lives, life.last, provider)
+    prove items_in(0, gap).has(ties.mentions()[life.first].item)
+    prove items_in(gap, ties.size).has(ties.mentions()[life.last].item)
+  }
+}
+
+proof fn providers_mend<K: Key + Copy + Owned>(ties: Ties<K>, gap: Size, items: [Size]) {
+  require stands_alone(ties.mentions(), items)
+  require every n, life in ties.lives.all {
+    if ties.gaps.stretches[n].crosses(gap) and life.last_provider is some(provider) {
+      items.has(ties.lives.links[provider].item)
+    }
+  }
+
+  claim mends(ties.mentions(), gap, items)
+
+  mentions = ties.mentions()
+  prove every at in 0..mentions.size {
+    every needed in 0..mentions.size {
+      if is_broken(mentions, at, needed, gap) { items.has(mentions[needed].item) }
+    }
+  } by {
+    broken_is_crossed(ties.lives, ties.gaps.stretches, at, needed, gap)
+    needs_are_within_lives(ties.lives, at, needed)
+    if ties.lives.all[ties.lives.links[at].life].last_provider is some(provider) {
+      needs_are_within_lives(ties.lives, provider, needed)
+    }
+  }
+}
+
+proof fn part_stands_alone<K: Key + Copy + Owned>(
+  ties: Ties<K>,
+  gap: Size,
+  needed: [Size],
+  part: [Size],
+  is_first: Bool,
+) {
+  require stands_alone(ties.mentions(), needed), mends(ties.mentions(), gap, needed)
+  require every item: Size {
+    if item < ties.size {
+      part.has(item) == ((item < gap) == is_first or needed.has(item))
+    }
+  }
+
+  claim stands_alone(ties.mentions(), part)
+
+  prove every mention in ties.mentions() { mention.item < ties.size }
+}
