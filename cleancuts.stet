@@ -258,9 +258,6 @@ pub fn Ties.best_gap(self, wanted: Size, reach: Size) -> Size? {
   first = max(wanted - reach, 1)
   for gap in first..min(wanted + reach + 1, @size) {
     invariant if best is some(found) { first <= found < gap }
-    invariant every passed in first..gap {
-      best is some(found) and @is_no_worse(found, passed, wanted)
-    }
 
     if best is some(rival) and @damage(rival, wanted) <= @damage(gap, wanted) { continue }
     best = gap

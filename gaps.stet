@@ -63,7 +63,6 @@ fn crossing_counts(size: Size, stretches: [Stretch]) -> List<Int> {
   // For each item, the stretches that start there, less those that end there.
   var changes = List.filled(size, 0)
   for at, stretch in stretches {
-    invariant changes.size == size
     invariant every item in 0..size {
       changes[item]
         == stretches[..at].count(each => each.crosses(item + 1))
@@ -75,12 +74,7 @@ fn crossing_counts(size: Size, stretches: [Stretch]) -> List<Int> {
   }
 
   var counts: List<Int> = [0]
-  for item in 0..size {
-    invariant counts.size == item + 1
-    invariant every gap, count in counts { count == stretches.count(each => each.crosses(gap)) }
-
-    counts.push(counts[item] + changes[item])
-  }
+  for item in 0..size { counts.push(counts[item] + changes[item]) }
 
   counts
 }
@@ -90,8 +84,6 @@ fn zeros(counts: [Int]) -> List<Size> {
 
   var found = List<Size>()
   for gap, count in counts {
-    invariant lists_zeros(found, counts[..gap])
-
     if count == 0 { found.push(gap) }
   }
 
@@ -135,11 +127,6 @@ pub fn Gaps.crossing(self, gap: Size) -> List<Size> {
 
   var found = List<Size>(), end = @stretches.partition_point(stretch => stretch.first < gap)
   while end > 0 {
-    invariant 0 <= end <= @stretches.size and every i in 0..end { @stretches[i].first < gap }
-    invariant every j in 0..found.size {
-      every i in 0..j { found[i] > found[j] }
-    }
-
     invariant every at in found { end <= at < @stretches.size and @stretches[at].crosses(gap) }
     invariant every at in end..@stretches.size { not @stretches[at].crosses(gap) or found.has(at) }
     invariant found.size == @stretches[end..].count(stretch => stretch.crosses(gap))

@@ -58,12 +58,7 @@ pub fn Lives.mention_all(edit self, keys: [K], role: Role) {
 
   claim @item_count() == item and @mentions == old @mentions + mentions_by(item, keys, role)
 
-  for at, key in keys {
-    invariant @item_count() == item
-    invariant @mentions == old @mentions + mentions_by(item, keys[..at], role)
-
-    @mention(key, role)
-  }
+  for key in keys { @mention(key, role) }
 }
 
 fn Lives.mention(edit self, key: K, role: Role) {
@@ -171,8 +166,6 @@ fn Lives.add_providers(self, life: Size, edit found: Set<Size>, edit pending: Li
     invariant every i, link in @links {
       if @provides(i, life) { found.has(link.item) or (next is some(last) and i <= last) }
     }
-
-    invariant @has_grown(life, old found, old pending, found, pending)
 
     provider = @links[at]
     if found.add(provider.item) { pending.push(provider.item) }

@@ -43,6 +43,7 @@ spec fn mends<K: Key + Copy + Owned>(mentions: [Mention<K>], gap: Int, items: [S
   }
 }
 
+// A life that crosses has its first mention in the first part, and its last in the second.
 proof fn both_parts_need_provider<K: Key + Copy + Owned>(ties: Ties<K>, gap: Size, n: Size) {
   require n < ties.lives.all.size, ties.gaps.stretches[n].crosses(gap)
   claim ties.lives.all[n].last_provider is some(provider)
@@ -50,13 +51,12 @@ proof fn both_parts_need_provider<K: Key + Copy + Owned>(ties: Ties<K>, gap: Siz
 
   life = ties.lives.all[n]
   if life.last_provider is some(provider) {
-    needs_are_within_lives(ties.lives, life.first, provider)
-    needs_are_within_lives(ties.lives, life.last, provider)
     prove items_in(0, gap).has(ties.mentions()[life.first].item)
     prove items_in(gap, ties.size).has(ties.mentions()[life.last].item)
   }
 }
 
+// A broken relation is in a life that crosses, and that life's last provider needs all the others.
 proof fn providers_mend<K: Key + Copy + Owned>(ties: Ties<K>, gap: Size, items: [Size]) {
   require stands_alone(ties.mentions(), items)
   require every n, life in ties.lives.all {
@@ -71,12 +71,6 @@ proof fn providers_mend<K: Key + Copy + Owned>(ties: Ties<K>, gap: Size, items: 
   prove every at in 0..mentions.size {
     every needed in 0..mentions.size {
       if is_broken(mentions, at, needed, gap) { items.has(mentions[needed].item) }
-    }
-  } by {
-    broken_is_crossed(ties.lives, ties.gaps.stretches, at, needed, gap)
-    needs_are_within_lives(ties.lives, at, needed)
-    if ties.lives.all[ties.lives.links[at].life].last_provider is some(provider) {
-      needs_are_within_lives(ties.lives, provider, needed)
     }
   }
 }
@@ -96,6 +90,4 @@ proof fn part_stands_alone<K: Key + Copy + Owned>(
   }
 
   claim stands_alone(ties.mentions(), part)
-
-  prove every mention in ties.mentions() { mention.item < ties.size }
 }

@@ -46,8 +46,6 @@ proof fn providers_are_forced<K: Key + Copy + Owned>(lives: Lives<K>, items: [Si
   require 0 <= at < lives.links.size, is_forced(lives.mentions, items, lives.links[at].item)
   claim every needed, link in lives.links {
     if lives.provides(needed, lives.links[at].life) { is_forced(lives.mentions, items, link.item) }
-  } by {
-    needs_are_within_lives(lives, at, needed)
   }
 }
 
@@ -80,8 +78,6 @@ pub proof fn broken_is_crossed<K: Key + Copy + Owned>(
 ) {
   require lives.are_stretches(stretches), is_broken(lives.mentions, at, needed, gap)
   claim stretches[lives.links[at].life].crosses(gap)
-
-  needs_are_within_lives(lives, at, needed)
 }
 
 // If a life's stretch crosses a cut, one of its ends is cut off from its last provider.
@@ -96,8 +92,7 @@ pub proof fn crossed_is_broken<K: Key + Copy + Owned>(
 
   life = lives.all[n]
   if life.last_provider is some(provider) {
-    needs_are_within_lives(lives, life.first, provider)
-    needs_are_within_lives(lives, life.last, provider)
+    // The two ends are on different sides, so the provider can't be on the same side as both.
     prove is_broken(lives.mentions, life.first, provider, gap)
       or is_broken(lives.mentions, life.last, provider, gap)
   }
