@@ -161,6 +161,9 @@ pub fn Ties.pieces(self) -> List<Span> {
       and every gap in piece.start + 1..piece.end { not breaks_nothing(@mentions(), gap) }
   }
 
+  // No item is left without something that it needs.
+  claim every piece in result { stands_alone(@mentions(), items_in(piece.start, piece.end)) }
+
   proof counts_say_what_is_clean(self)
   clean = @gaps.clean
   List.filled_by(clean.size - 1, at => Span { start: clean[at], end: clean[at + 1] })
@@ -171,6 +174,7 @@ pub fn Ties.pieces(self) -> List<Span> {
 pub fn Ties.widen(self, selection: Span) -> Span {
   require selection.end <= @size
   claim result.start <= selection.start and selection.end <= result.end <= @size
+  claim stands_alone(@mentions(), items_in(result.start, result.end))
   claim if selection.start == selection.end {
     result == selection
   } else {

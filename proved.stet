@@ -1,0 +1,36 @@
+// The harm that a clean cut must never do. It's stated without `needs` or `meaning`, so that a
+// mistake in those definitions would show here. The package's users can't import this file.
+import ./relations { Mention, breaks_nothing, introductions, is_broken }
+
+// No item is cut off from the latest introduction of a key that it mentions, or from an item that
+// has shared the key since.
+pub proof fn keeps_what_came_before(
+  mentions: [Mention<Text>],
+  first: Size,
+  later: Size,
+  gap: Size,
+) {
+  require first < later < mentions.size, mentions[first].key == mentions[later].key
+  require mentions[first].role is :introduce | :share
+  require not is_introduced_between(mentions, first, later)
+  claim not breaks_nothing(mentions, gap) or not separates(mentions, first, later, gap)
+
+  no_introductions_between(mentions, first, later)
+  prove is_broken(mentions, later, first, gap) == separates(mentions, first, later, gap)
+}
+
+spec fn separates(mentions: [Mention<Text>], first: Size, later: Size, gap: Size) -> Bool {
+  first < later < mentions.size and (mentions[first].item < gap) != (mentions[later].item < gap)
+}
+
+spec fn is_introduced_between(mentions: [Mention<Text>], first: Size, later: Size) -> Bool {
+  first < later < mentions.size and any mention in mentions[first + 1..later + 1] {
+    mention.key == mentions[first].key and mention.role is :introduce
+  }
+}
+
+proof fn no_introductions_between(mentions: [Mention<Text>], first: Size, later: Size) {
+  require first < later < mentions.size, not is_introduced_between(mentions, first, later)
+  claim introductions(mentions[..later + 1], mentions[first].key)
+    == introductions(mentions[..first + 1], mentions[first].key)
+}
