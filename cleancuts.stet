@@ -11,8 +11,8 @@ part proofs/cleancuts
 import ./gaps { Gaps, is_rising }
 import ./lives { Lives, broken_is_crossed, crossed_is_broken, needs_are_within_lives }
 import ./relations {
-  needs, includes, is_forced, stands_alone, Mention, breaks_nothing, is_broken, key_crosses,
-  mentions_by,
+  Mention, breaks_nothing, includes, is_broken, is_forced, key_crosses, mentions_by, needs,
+  stands_alone,
 }
 
 // The keys that one item mentions. An item needs every item that introduces or shares one of its

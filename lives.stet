@@ -6,8 +6,8 @@ part proofs/lives
 
 import ./gaps { Stretch, are_in_order, is_rising }
 import ./relations {
-  includes, is_forced, stands_alone, Mention, Role, introductions, is_broken, key_crosses, meaning,
-  mentions_by, needs,
+  Mention, Role, includes, introductions, is_broken, is_forced, key_crosses, meaning, mentions_by,
+  needs, stands_alone,
 }
 
 pub data Life<K: Key + Copy + Owned> {

@@ -41,6 +41,7 @@ fn unrelated_items() {
   for start in 0..size {
     item = Span { start, end: start + 1 }
     check("an item stands alone", ties.widen(item) == item and ties.carried(start).is_empty())
+    check("every cut is clean", ties.is_clean(start))
   }
 }
 
