@@ -19,12 +19,12 @@ SPEC.md leaves these open. Each has the answer that the package gives today.
 1. A cut is called clean exactly when no relation crosses it.
 2. The smallest pieces join back into the original list, and none contains a clean cut.
 3. A carry list holds every key that crosses its cut, once, and no others.
-4. A widened selection has all that was selected, stands alone, and is no larger than it has to be.
+4. A widened selection has all that was selected, stands alone, and stops at the first clean cuts.
 5. No cut within reach of the wanted position carries fewer keys than the one that's chosen.
 6. With the items to repeat, each side of a cut has everything that its items need.
 
 ## Other rules
 - Items with no keys are related to nothing, so each is a piece unless a relation passes over it.
 - Naming a key twice in one of an item's lists is the same as naming it once.
-- A carry list is in the order in which its keys were first mentioned. For a key that has been
-  introduced again, that's its latest introduction.
+- A carry list is in the order in which its keys were first mentioned. A key that's introduced
+  again counts as a new one.
