@@ -68,7 +68,7 @@ be past the end.
 To make several files, choose the gaps with `best_gap`, and pass each file's items to `with_needs`,
 as the demo does. A Cut's lists serve everything on one side, which is more than one file may need.
 
-Building takes time and memory in proportion to the items and their keys, about half a second for a
+Building takes time and memory in proportion to the items and their keys, under a second for a
 million items. After that, `best_gap` looks at each gap in reach and `missing_keys` at each key. The
 other calls take time that grows with the keys and items in their answers, and barely with the list.
 
