@@ -58,17 +58,33 @@ pub fn Lives.mention_all(edit self, keys: [K], role: Role) {
 
   claim @item_count() == item and @mentions == old @mentions + mentions_by(item, keys, role)
 
-  for key in keys { @mention(key, role) }
+  list_start = @links.size
+  for at, key in keys {
+    invariant @item_count() == item and list_start <= @links.size
+    invariant @mentions == old @mentions + mentions_by(item, keys[..at], role)
+    invariant every other: K {
+      @is_mentioned_since(list_start, other) == keys[..at].has(other)
+    }
+
+    @mention(key, role, list_start)
+  }
 }
 
-fn Lives.mention(edit self, key: K, role: Role) {
-  claim @mentions == old @mentions + [Mention { item: @item_count(), key, role }]
+// Records a mention, unless the key already has one in the list whose links begin at `list_start`.
+fn Lives.mention(edit self, key: K, role: Role, list_start: Size) {
+  claim if (old self).is_mentioned_since(list_start, key) {
+    @mentions == old @mentions
+  } else {
+    @mentions == old @mentions + [Mention { item: @item_count(), key, role }]
+  }
+
   claim @item_count() == (old self).item_count()
 
   item = @item_count()
   at = @links.size
   edit current = @current.get_or_insert(key, @all.size)
   is_new = current == @all.size
+  if not is_new and @all[current].last >= list_start { return }
   earlier = if is_new { 0 } else { @all[current].introductions }
   if is_new or (role is :introduce and earlier > 0) {
     current = @all.size

@@ -6,8 +6,12 @@ pub type Role = use | introduce | share
 // A list is described by all its mentions of keys, in order.
 pub data Mention<K: Key + Copy + Owned> { item: Size, key: K, role: Role }
 
+// The mentions in one of an item's lists. A key that's named again there is still one mention.
 pub spec fn mentions_by<K: Key + Copy + Owned>(item: Size, keys: [K], role: Role) -> [Mention<K>] {
-  keys.map(key => Mention { item, key, role })
+  key = keys.last() else return []
+  earlier = keys[..keys.size - 1]
+  mentions = mentions_by(item, earlier, role)
+  if earlier.has(key) { mentions } else { mentions + [Mention { item, key, role }] }
 }
 
 pub spec fn introductions<K: Key + Copy + Owned>(mentions: [Mention<K>], key: K) -> Int {

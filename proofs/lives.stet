@@ -6,6 +6,10 @@ spec fn Lives.provides(self, at: Int, life: Int) -> Bool {
   0 <= at < @links.size and @links[at].life == life and @mentions[at].role is not :use
 }
 
+spec fn Lives.is_mentioned_since(self, start: Int, key: K) -> Bool {
+  any at, mention in @mentions { at >= start and mention.key == key }
+}
+
 // Whether a search has found nothing needless, and has every provider of the lives that it
 // followed.
 spec fn Lives.is_on_track(
