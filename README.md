@@ -78,7 +78,8 @@ answers that you get.
 - A cut is called clean exactly when no relation crosses it.
 - The pieces join back into the list. Each is between clean cuts, isn't empty and contains no clean
   cut.
-- A carry list holds every key that crosses its cut, once, and no others. `live_count` is its size.
+- A carry list holds every key that crosses its cut, once, and no others, in the order of their
+  first mentions. `live_count` is its size.
 - `widen` stops at the first clean cut on each side, and leaves an empty selection as it is.
 - `with_needs` gives the smallest set that has the selection and all that it needs, in order.
 - With a Cut's repeated items, each part has all that it needs, and none of them could be left out.
@@ -90,7 +91,7 @@ for the `keys_of` functions in this folder.
 ## What's only tested
 - That calls don't panic or run forever. Indexes and sums that aren't proved are checked at run time.
 - That a gap, an item or a selection outside the list panics.
-- `missing_keys`, and the order of a carry list.
+- `missing_keys`.
 - That a file with its repeated items has the same relations when it's read afresh.
 - Speed, on five shapes of a million items (test/long_lists.stet).
 

@@ -9,10 +9,12 @@ pub module
 part proofs/cleancuts
 
 import ./gaps { Gaps, is_rising }
-import ./lives { Lives, broken_is_crossed, crossed_is_broken, needs_are_within_lives }
+import ./lives {
+  Lives, broken_is_crossed, crossed_is_broken, lives_are_in_order, needs_are_within_lives,
+}
 import ./relations {
-  Mention, breaks_nothing, includes, is_broken, is_forced, key_crosses, mentions_by, needs,
-  stands_alone,
+  Mention, breaks_nothing, includes, is_broken, is_forced, is_live_first, key_crosses, mentions_by,
+  needs, stands_alone,
 }
 
 // The keys that one item mentions. An item needs every item that introduces or shares one of its
@@ -119,12 +121,17 @@ pub fn Ties.live_count(self, gap: Size) -> Int {
   @gaps.counts[gap]
 }
 
-// The keys that relate an item before this gap to one after it, each of them once.
+// The keys that relate an item before this gap to one after it, each of them once, in the order of
+// their first mentions. A key that's introduced again counts as a new one.
 pub fn Ties.carried(self, gap: Size) -> List<K> {
   require gap <= @size
   claim every key: K { result.has(key) == key_crosses(@mentions(), key, gap) }
   claim every j in 0..result.size {
     every i in 0..j { result[i] != result[j] }
+  }
+
+  claim every j in 0..result.size {
+    every i in 0..j { is_live_first(@mentions(), result[i], result[j], gap) }
   }
 
   crossing = @gaps.crossing(gap)
@@ -139,6 +146,12 @@ pub fn Ties.carried(self, gap: Size) -> List<K> {
     }
   } by {
     broken_is_crossed(@lives, @gaps.stretches, at, needed, gap)
+  }
+
+  prove every j in 0..keys.size {
+    every i in 0..j { is_live_first(@mentions(), keys[i], keys[j], gap) }
+  } by {
+    lives_are_in_order(@lives, @gaps.stretches, crossing[i], crossing[j], gap)
   }
 
   keys

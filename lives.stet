@@ -6,8 +6,8 @@ part proofs/lives
 
 import ./gaps { Stretch, are_in_order, is_rising }
 import ./relations {
-  Mention, Role, includes, introductions, is_broken, is_forced, key_crosses, meaning, mentions_by,
-  needs, stands_alone,
+  Mention, Role, includes, introductions, is_broken, is_forced, is_live, is_live_first, key_crosses,
+  meaning, mentions_by, needs, stands_alone,
 }
 
 pub data Life<K: Key + Copy + Owned> {

@@ -59,6 +59,29 @@ pub spec fn key_crosses<K: Key + Copy + Owned>(mentions: [Mention<K>], key: K, g
   }
 }
 
+// Whether a mention is of a key that crosses this gap, in the meaning in which it crosses.
+pub spec fn is_live<K: Key + Copy + Owned>(mentions: [Mention<K>], at: Int, gap: Int) -> Bool {
+  any other in 0..mentions.size {
+    any needed in 0..mentions.size {
+      is_broken(mentions, other, needed, gap) and needs(mentions, at, needed)
+    }
+  }
+}
+
+// Whether a key is mentioned before another, counting only the meanings that cross this gap.
+pub spec fn is_live_first<K: Key + Copy + Owned>(
+  mentions: [Mention<K>],
+  key: K,
+  other: K,
+  gap: Int,
+) -> Bool {
+  any at in 0..mentions.size {
+    mentions[at].key == key and is_live(mentions, at, gap) and every earlier in 0..at + 1 {
+      mentions[earlier].key != other or not is_live(mentions, earlier, gap)
+    }
+  }
+}
+
 // Whether these items include all that they need.
 pub spec fn stands_alone<K: Key + Copy + Owned>(mentions: [Mention<K>], items: [Size]) -> Bool {
   every at in 0..mentions.size {

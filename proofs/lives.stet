@@ -102,6 +102,45 @@ pub proof fn crossed_is_broken<K: Key + Copy + Owned>(
   }
 }
 
+// Of two lives that cross a cut, the earlier in `all` has the earlier first mention.
+pub proof fn lives_are_in_order<K: Key + Copy + Owned>(
+  lives: Lives<K>,
+  stretches: [Stretch],
+  n: Int,
+  later: Int,
+  gap: Int,
+) {
+  require lives.are_stretches(stretches), 0 <= n < later < stretches.size
+  require stretches[n].crosses(gap), stretches[later].crosses(gap)
+  claim is_live_first(lives.mentions, lives.all[n].key, lives.all[later].key, gap)
+
+  first = lives.all[n].first
+  live_is_crossing(lives, stretches, first, gap)
+  prove every at in 0..first + 1 {
+    lives.mentions[at].key != lives.all[later].key or not is_live(lives.mentions, at, gap)
+  } by {
+    live_is_crossing(lives, stretches, at, gap)
+  }
+}
+
+proof fn live_is_crossing<K: Key + Copy + Owned>(
+  lives: Lives<K>,
+  stretches: [Stretch],
+  at: Int,
+  gap: Int,
+) {
+  require lives.are_stretches(stretches), 0 <= at < lives.links.size
+  claim is_live(lives.mentions, at, gap) == stretches[lives.links[at].life].crosses(gap)
+
+  n = lives.links[at].life
+  life = lives.all[n]
+  if stretches[n].crosses(gap) and life.last_provider is some(provider) {
+    prove needs(lives.mentions, at, provider)
+    prove is_broken(lives.mentions, life.first, provider, gap)
+      or is_broken(lives.mentions, life.last, provider, gap)
+  }
+}
+
 // The rest of this file says how the fields of Lives fit together.
 
 spec fn are_grouped_by_item(links: [Link], starts: [Size]) -> Bool {

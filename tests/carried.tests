@@ -33,6 +33,16 @@ test "a carry list holds every key that crosses its cut, once, and no others" (l
   }
 }
 
+test "a forward reference gives a key its place, and an item's uses come before the rest" {
+  expect ties("?b +a +b ?a,?b").carried(3) == ["b", "a"]
+  expect ties("=c,+b,?a +a,?b,?c").carried(1) == ["a", "b", "c"]
+}
+
+test "a carry list is in the order of its keys' first mentions" (lines: Lines) {
+  (found, model) = ties_and_model(lines)
+  for gap in 0..=lines.size { expect found.carried(gap) == model.carried(gap) }
+}
+
 // Generated lists have too few keys to fill the larger blocks of the search tree.
 test "long-lived keys are found among many that have ended" {
   size = 600

@@ -29,7 +29,7 @@ fn plus(keys: Keys<Name>, verb: Verb, name: Name) -> Keys<Name> {
 }
 
 pub data Need { item: Size, needed: Size, name: Name }
-pub data Model { size: Size, needs: List<Need> }
+pub data Model { items: List<Keys<Name>>, needs: List<Need> }
 
 pub fn Model.new(lines: [Line]) -> Model {
   items = lines.map(keys_of)
@@ -42,7 +42,7 @@ pub fn Model.new(lines: [Line]) -> Model {
     }
   }
 
-  Model { size: items.size, needs }
+  Model { items, needs }
 }
 
 fn is_needed(items: [Keys<Name>], item: Size, needed: Size, name: Name) -> Bool {
@@ -64,6 +64,23 @@ fn introduction(items: [Keys<Name>], gap: Size, name: Name) -> Int? {
 
 pub fn Model.crossing(self, gap: Size) -> Set<Name> {
   Set.of(@needs.filter(need => (need.item < gap) != (need.needed < gap)).map(need => need.name))
+}
+
+// The keys that cross a gap, ordered by the first mention of the introduction that's in force
+// there.
+pub fn Model.carried(self, gap: Size) -> List<Name> {
+  crossing = @crossing(gap)
+  var names = List<Name>()
+  for item, keys in @items {
+    for (list, read_at) in [(keys.uses, item), (keys.introduces + keys.shares, item + 1)] {
+      for name in list {
+        is_in_force = introduction(@items, read_at, name) == introduction(@items, gap, name)
+        if crossing.has(name) and is_in_force { names.push_unique(name) }
+      }
+    }
+  }
+
+  names
 }
 
 pub fn Model.is_clean(self, gap: Size) -> Bool { @crossing(gap).is_empty() }
