@@ -84,6 +84,8 @@ answers that you get.
 - `with_needs` gives the smallest set that has the selection and all that it needs, in order.
 - With a Cut's repeated items, each part has all that it needs, and none of them could be left out.
 - `best_gap` and `best_cut` choose as the table says, and find a gap whenever one is in reach.
+- `missing_keys` has every key that's used but never introduced or shared, once, and no others, in
+  the order of their first uses.
 
 The proofs are checked for Text and Int keys, and are about calls that return. `Ties.of` is proved
 for the `keys_of` functions in this folder.
@@ -91,7 +93,6 @@ for the `keys_of` functions in this folder.
 ## What's only tested
 - That calls don't panic or run forever. Indexes and sums that aren't proved are checked at run time.
 - That a gap, an item or a selection outside the list panics.
-- `missing_keys`.
 - That a file with its repeated items has the same relations when it's read afresh.
 - Speed, on five shapes of a million items (test/long_lists.stet).
 

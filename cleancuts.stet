@@ -11,10 +11,11 @@ part proofs/cleancuts
 import ./gaps { Gaps, is_rising }
 import ./lives {
   Lives, broken_is_crossed, crossed_is_broken, lives_are_in_order, needs_are_within_lives,
+  unprovided_are_missing,
 }
 import ./relations {
-  Mention, breaks_nothing, includes, is_broken, is_forced, is_live_first, key_crosses, mentions_by,
-  needs, stands_alone,
+  Mention, breaks_nothing, includes, is_broken, is_forced, is_live_first, is_mentioned_first,
+  is_missing, key_crosses, mentions_by, needs, stands_alone,
 }
 
 // The keys that one item mentions. An item needs every item that introduces or shares one of its
@@ -301,6 +302,14 @@ pub fn Ties.best_cut(self, wanted: Size, reach: Size) -> Cut<K>? {
 // The keys that are used, but that no item introduces or shares, in the order of their first uses.
 // They tie nothing together, and no repeated item can supply them.
 pub fn Ties.missing_keys(self) -> List<K> {
+  claim every key: K { result.has(key) == is_missing(@mentions(), key) }
+
+  // No key is mentioned before itself, so none is reported twice.
+  claim every j in 0..result.size {
+    every i in 0..j { is_mentioned_first(@mentions(), result[i], result[j]) }
+  }
+
+  proof unprovided_are_missing(@lives)
   @lives.all.filter(life => life.last_provider is none).map(life => life.key)
 }
 

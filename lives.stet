@@ -6,8 +6,8 @@ part proofs/lives
 
 import ./gaps { Stretch, are_in_order, is_rising }
 import ./relations {
-  Mention, Role, includes, introductions, is_broken, is_forced, is_live, is_live_first, key_crosses,
-  meaning, mentions_by, needs, stands_alone,
+  Mention, Role, includes, introductions, is_broken, is_forced, is_live, is_live_first,
+  is_mentioned_first, is_missing, key_crosses, meaning, mentions_by, needs, stands_alone,
 }
 
 pub data Life<K: Key + Copy + Owned> {
@@ -39,6 +39,7 @@ pub type Lives<K: Key + Copy + Owned> {
   claim are_grouped_by_item(@links, @starts)
   claim have_ends(@all, @links)
   claim are_successive(@all)
+  claim every life in @all { life.introductions == 0 or life.last_provider is not none }
   claim are_current(@current, @all, @mentions)
   claim follow_mentions(@links, @all, @mentions)
   claim are_chained(@links, @all, @mentions)

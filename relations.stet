@@ -82,6 +82,23 @@ pub spec fn is_live_first<K: Key + Copy + Owned>(
   }
 }
 
+// Whether a key is used, but never introduced or shared.
+pub spec fn is_missing<K: Key + Copy + Owned>(mentions: [Mention<K>], key: K) -> Bool {
+  (any mention in mentions { mention.key == key })
+    and every mention in mentions { mention.key != key or mention.role is :use }
+}
+
+// Whether a key is mentioned before another one ever is.
+pub spec fn is_mentioned_first<K: Key + Copy + Owned>(
+  mentions: [Mention<K>],
+  key: K,
+  other: K,
+) -> Bool {
+  any at in 0..mentions.size {
+    mentions[at].key == key and every earlier in 0..at + 1 { mentions[earlier].key != other }
+  }
+}
+
 // Whether these items include all that they need.
 pub spec fn stands_alone<K: Key + Copy + Owned>(mentions: [Mention<K>], items: [Size]) -> Bool {
   every at in 0..mentions.size {

@@ -141,6 +141,27 @@ proof fn live_is_crossing<K: Key + Copy + Owned>(
   }
 }
 
+// Only an introduction ends a life, so a life with no provider has all of its key's mentions.
+pub proof fn unprovided_are_missing<K: Key + Copy + Owned>(lives: Lives<K>) {
+  claim every at, link in lives.links {
+    every n, life in lives.all {
+      if life.last_provider is none and lives.mentions[at].key == life.key { link.life == n }
+    }
+  }
+
+  claim every life in lives.all {
+    (life.last_provider is none) == is_missing(lives.mentions, life.key)
+  }
+
+  claim every j in 0..lives.all.size {
+    every i in 0..j {
+      if lives.all[j].last_provider is none {
+        is_mentioned_first(lives.mentions, lives.all[i].key, lives.all[j].key)
+      }
+    }
+  }
+}
+
 // The rest of this file says how the fields of Lives fit together.
 
 spec fn are_grouped_by_item(links: [Link], starts: [Size]) -> Bool {
