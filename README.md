@@ -93,7 +93,7 @@ for the `keys_of` functions in this folder.
 ## What's only tested
 - That calls don't panic or run forever. Indexes and sums that aren't proved are checked at run time.
 - That a gap, an item or a selection outside the list panics.
-- That a file with its repeated items has the same relations when it's read afresh.
+- That a file made by `with_needs` or from a Cut has the same relations when it's read afresh.
 - Speed, on five shapes of a million items (test/long_lists.stet).
 
 The tests also compare the calls with a slow version that looks at every pair of items.

@@ -1,5 +1,5 @@
 import cleancuts { Cut }
-import ./model { Lines, Model, Need, ties_and_model }
+import ./model { Lines, ties_and_model }
 import ./notation { ties }
 
 fn numbers(start: Size, end: Size) -> List<Size> { List.filled_by(end - start, n => start + n) }
@@ -35,17 +35,4 @@ test "a cut repeats exactly what each part needs from the other" (lines: Lines) 
     expect first + cut.append_to_first == model.with_needs(first)
     expect cut.prepend_to_second + second == model.with_needs(second)
   }
-}
-
-// This reads a file as its user would, with no knowledge of the list that it came from. A repeated
-// introduction mustn't capture a use that belongs to another.
-test "a file between two cuts means the same when it's read alone" (lines: Lines, a: u8, b: u8) {
-  (found, model) = ties_and_model(lines)
-  start = Int(a) % (lines.size + 1)
-  end = start + Int(b) % (lines.size + 1 - start)
-  file =
-    found.cut_at(start).prepend_to_second + numbers(start, end) + found.cut_at(end).append_to_first
-  alone = Model.new(file.map(item => lines[item]))
-  expect alone.needs.map(need => Need { ..need, item: file[need.item], needed: file[need.needed] })
-    == model.needs.filter(need => file.has(need.item))
 }
