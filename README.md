@@ -86,12 +86,13 @@ answers that you get.
 - `best_gap` and `best_cut` choose as the table says, and find a gap whenever one is in reach.
 - `missing_keys` has every key that's used but never introduced or shared, once, and no others, in
   the order of their first uses.
+- Every call whose positions are in the list answers: it doesn't panic or run forever, unless memory
+  runs out.
 
-The proofs are checked for Text and Int keys, and are about calls that return. `Ties.of` is proved
-for the `keys_of` functions in this folder.
+The proofs are checked for Text and Int keys. `Ties.of` is proved for the `keys_of`
+functions in this folder.
 
 ## What's only tested
-- That calls don't panic or run forever. Indexes and sums that aren't proved are checked at run time.
 - That a gap, an item or a selection outside the list panics.
 - That a file made by `with_needs` or from a Cut has the same relations when it's read afresh.
 - Speed, on five shapes of a million items (test/long_lists.stet).

@@ -47,6 +47,8 @@ pub type Builder<K: Key + Copy + Owned> { lives: Lives<K> }
   claim @lives.is_between_items()
 
 pub fn Builder.new() -> Builder<K> {
+  claim never panics
+  claim terminates
   claim result.lives.item_count() == 0 and result.lives.mentions.is_empty()
 
   Builder { lives: Lives.new() }
@@ -54,6 +56,8 @@ pub fn Builder.new() -> Builder<K> {
 
 // Adds the list's next item.
 pub fn Builder.add(edit self, keys: Keys<K>) {
+  claim never panics
+  claim terminates
   spec item = (old self).lives.item_count()
 
   claim @lives.item_count() == item + 1
@@ -66,6 +70,8 @@ pub fn Builder.add(edit self, keys: Keys<K>) {
 }
 
 pub fn Builder.finish(take self) -> Ties<K> {
+  claim never panics
+  claim terminates
   claim result.size == (old self).lives.item_count() and result.mentions() == old @lives.mentions
 
   size = @lives.item_count()
@@ -90,6 +96,8 @@ pub fn Ties.of<K: Key + Copy + Owned, T: Any, E>(
   items: [T],
   keys_of: fn(T) -> Keys<K> fails E,
 ) -> Ties<K> fails E {
+  claim never panics
+  claim terminates
   claim if succeeds {
     result.size == items.size and result.mentions() == mentions_of(items.map(item => keys_of(item)))
   }
@@ -108,6 +116,8 @@ pub fn Ties.of<K: Key + Copy + Owned, T: Any, E>(
 // Whether a cut at this gap separates no related items. The list's two ends are always clean.
 pub fn Ties.is_clean(self, gap: Size) -> Bool {
   require gap <= @size
+  claim never panics
+  claim terminates
   claim result == breaks_nothing(@mentions(), gap)
 
   proof uncrossed_is_clean(self, gap)
@@ -117,6 +127,8 @@ pub fn Ties.is_clean(self, gap: Size) -> Bool {
 // The number of keys that relate an item before this gap to one after it.
 pub fn Ties.live_count(self, gap: Size) -> Int {
   require gap <= @size
+  claim never panics
+  claim terminates
   claim result == @carried(gap).size
 
   @gaps.counts[gap]
@@ -126,6 +138,8 @@ pub fn Ties.live_count(self, gap: Size) -> Int {
 // their first mentions. A key that's introduced again counts as a new one.
 pub fn Ties.carried(self, gap: Size) -> List<K> {
   require gap <= @size
+  claim never panics
+  claim terminates
   claim every key: K { result.has(key) == key_crosses(@mentions(), key, gap) }
   claim every j in 0..result.size {
     every i in 0..j { result[i] != result[j] }
@@ -160,6 +174,9 @@ pub fn Ties.carried(self, gap: Size) -> List<K> {
 
 // Divides the list at every clean cut. No piece is empty, so an empty list has none.
 pub fn Ties.pieces(self) -> List<Span> {
+  claim never panics
+  claim terminates
+
   // They join back into the list.
   claim result.is_empty() == (@size == 0)
   claim every at, piece in result {
@@ -187,6 +204,8 @@ pub fn Ties.pieces(self) -> List<Span> {
 // alone, so it stays as it is.
 pub fn Ties.widen(self, selection: Span) -> Span {
   require selection.end <= @size
+  claim never panics
+  claim terminates
   claim result.start <= selection.start and selection.end <= result.end <= @size
   claim stands_alone(@mentions(), items_in(result.start, result.end))
   claim if selection.start == selection.end {
@@ -212,6 +231,8 @@ pub fn Ties.widen(self, selection: Span) -> Span {
 // no repeats. Unlike `widen`, it leaves out the items in between.
 pub fn Ties.with_needs(self, selection: [Size]) -> List<Size> {
   require every item in selection { item < @size }
+  claim never panics
+  claim terminates
   claim is_rising(result) and includes(result, selection) and stands_alone(@mentions(), result)
   claim every item in result { item < @size and is_forced(@mentions(), selection, item) }
 
@@ -221,6 +242,8 @@ pub fn Ties.with_needs(self, selection: [Size]) -> List<Size> {
 // Describes the cut at this gap, with the items to repeat so that each part stands alone.
 pub fn Ties.cut_at(self, gap: Size) -> Cut<K> {
   require gap <= @size
+  claim never panics
+  claim terminates
 
   spec first = items_in(0, gap)
   spec second = items_in(gap, @size)
@@ -267,6 +290,8 @@ fn Ties.needed_by_both_parts(self, gap: Size) -> List<Size> {
 // it takes the nearest, and then the earlier. The list's ends divide nothing, so they're never
 // chosen, and the result is none if no other gap is in reach.
 pub fn Ties.best_gap(self, wanted: Size, reach: Size) -> Size? {
+  claim never panics
+  claim terminates
   claim if result is some(found) { 0 < found < @size and (found - wanted).abs() <= reach }
   claim every gap in 1..@size {
     if (gap - wanted).abs() <= reach { result is some(found) and @is_no_worse(found, gap, wanted) }
@@ -290,6 +315,8 @@ fn Ties.damage(self, gap: Size, wanted: Size) -> (Int, Int) {
 
 // Describes the cut at `best_gap`.
 pub fn Ties.best_cut(self, wanted: Size, reach: Size) -> Cut<K>? {
+  claim never panics
+  claim terminates
   claim if @best_gap(wanted, reach) is some(gap) {
     result is some(cut) and cut == @cut_at(gap)
   } else {
@@ -302,6 +329,8 @@ pub fn Ties.best_cut(self, wanted: Size, reach: Size) -> Cut<K>? {
 // The keys that are used, but that no item introduces or shares, in the order of their first uses.
 // They tie nothing together, and no repeated item can supply them.
 pub fn Ties.missing_keys(self) -> List<K> {
+  claim never panics
+  claim terminates
   claim every key: K { result.has(key) == is_missing(@mentions(), key) }
 
   // No key is mentioned before itself, so none is reported twice.

@@ -74,7 +74,13 @@ fn crossing_counts(size: Size, stretches: [Stretch]) -> List<Int> {
   }
 
   var counts: List<Int> = [0]
-  for item in 0..size { counts.push(counts[item] + changes[item]) }
+  for item in 0..size {
+    invariant counts.size == item + 1
+    invariant every gap, count in counts { count == stretches.count(each => each.crosses(gap)) }
+
+    prove 0 <= counts[item] + changes[item] <= stretches.size
+    counts.push(counts[item] + changes[item])
+  }
 
   counts
 }

@@ -122,24 +122,35 @@ pub fn Lives.stretches(self) -> List<Stretch> {
 }
 
 pub fn Lives.last_providing_item(self, life: Size) -> Size {
+  proved require life < @all.size and @all[life].last_provider is not none
+
   @links[@all[life].last_provider else panic("only asked of a life that has a provider")].item
 }
 
 // Returns these items and all that they need, directly or not, in order.
 pub fn Lives.with_needs(self, items: [Size]) -> List<Size> {
   proved require @is_between_items() and every item in items { item < @item_count() }
+  claim never panics
   claim is_rising(result) and includes(result, items) and stands_alone(@mentions, result)
   claim every item in result { item < @item_count() and is_forced(@mentions, items, item) }
 
   var found = Set.of(items), pending = found.keys(), followed = Set<Size>()
+  proof distinct_items_fit(found, @item_count())
   while pending.pop() is some(item) {
+    // An item is only ever pending once, when it's first found.
+    decreases pending.size + @item_count() - found.size
     invariant @is_on_track(items, found, pending, followed)
+    invariant found.size <= @item_count()
+    invariant every waiting in pending { waiting + 1 < @starts.size }
     invariant every link in @links {
       if found.has(link.item) { pending.has(link.item) or followed.has(link.life) }
     }
 
+    proof distinct_items_fit(found, @item_count())
+    spec surplus = pending.size - found.size
     for at in @starts[item]..@starts[item + 1] {
       invariant found.has(item) and @is_on_track(items, found, pending, followed)
+      invariant pending.size - found.size == surplus
       invariant every i, link in @links {
         if found.has(link.item) {
           pending.has(link.item) or followed.has(link.life) or (link.item == item and i >= at)
@@ -151,6 +162,8 @@ pub fn Lives.with_needs(self, items: [Size]) -> List<Size> {
       proof providers_are_forced(self, items, at)
       if followed.add(life) { @add_providers(life, edit found, edit pending) }
     }
+
+    proof distinct_items_fit(found, @item_count())
   }
 
   var in_order = found.keys()
@@ -176,9 +189,11 @@ fn Lives.add_providers(self, life: Size, edit found: Set<Size>, edit pending: Li
   }
 
   claim @has_grown(life, old found, old pending, found, pending)
+  claim pending.size - old pending.size == found.size - old found.size
 
   var next = @all[life].last_provider
   while next is some(at) {
+    decreases (next else -1) + 1
     invariant if next is some(link) { @provides(link, life) }
     invariant every i, link in @links {
       if @provides(i, life) { found.has(link.item) or (next is some(last) and i <= last) }

@@ -46,6 +46,13 @@ spec fn Lives.has_grown(
     }
 }
 
+proof fn distinct_items_fit(items: Set<Size>, count: Size) {
+  require every item in items { item < count }
+  claim items.size <= count
+
+  pigeonhole_in_range(items.keys(), item => item, 0, count)
+}
+
 proof fn providers_are_forced<K: Key + Copy + Owned>(lives: Lives<K>, items: [Size], at: Int) {
   require 0 <= at < lives.links.size, is_forced(lives.mentions, items, lives.links[at].item)
   claim every needed, link in lives.links {
