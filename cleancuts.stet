@@ -96,8 +96,6 @@ pub fn Ties.of<K: Key + Copy + Owned, T: Any, E>(
   items: [T],
   keys_of: fn(T) -> Keys<K> fails E,
 ) -> Ties<K> fails E {
-  claim never panics
-  claim terminates
   claim if succeeds {
     result.size == items.size and result.mentions() == mentions_of(items.map(item => keys_of(item)))
   }

@@ -1,9 +1,18 @@
-// The harm that a clean cut must never do. It's stated without `needs` or `meaning`, so that a
-// mistake in those definitions would show here. The package's users can't import this file.
+// The rules that aren't claims of any one call. The package's users can't import this file.
+import ./cleancuts { Keys, Ties }
 import ./relations { Mention, breaks_nothing, introductions, is_broken }
 
+// `Ties.of` can't claim this itself, since a caller's `keys_of` may panic or never return.
+pub fn building_answers(items: [Keys<Text>]) -> Ties<Text> {
+  claim never panics
+  claim terminates
+
+  Ties.of(items, keys => keys)
+}
+
 // No item is cut off from the latest introduction of a key that it mentions, or from an item that
-// has shared the key since.
+// has shared the key since. That's stated without `needs` or `meaning`, so that a mistake in those
+// definitions would show here.
 pub proof fn keeps_what_came_before(
   mentions: [Mention<Text>],
   first: Size,
