@@ -82,6 +82,8 @@ answers that you get.
   first mentions. `live_count` is its size.
 - `widen` stops at the first clean cut on each side, and leaves an empty selection as it is.
 - `with_needs` gives the smallest set that has the selection and all that it needs, in order.
+- A file made by `with_needs` means the same when it's read afresh: its items need each other, by
+  the same keys, exactly as they did in the whole list. This is proved for Text keys.
 - With a Cut's repeated items, each part has all that it needs, and none of them could be left out.
 - `best_gap` and `best_cut` choose as the table says, and find a gap whenever one is in reach.
 - `missing_keys` has every key that's used but never introduced or shared, once, and no others, in
@@ -94,7 +96,7 @@ functions in this folder.
 
 ## What's only tested
 - That a gap, an item or a selection outside the list panics.
-- That a file made by `with_needs` or from a Cut has the same relations when it's read afresh.
+- That a file made from a Cut's lists has the same relations when it's read afresh.
 - Speed, on five shapes of a million items (test/long_lists.stet).
 
 The tests also compare the calls with a slow version that looks at every pair of items.

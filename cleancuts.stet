@@ -343,7 +343,7 @@ pub fn Ties.missing_keys(self) -> List<K> {
 // The claims above are written in terms of these definitions and those in relations.stet.
 
 // The mentions that the ties were worked out from.
-spec fn Ties.mentions(self) -> [Mention<K>] { @lives.mentions }
+internal spec fn Ties.mentions(self) -> [Mention<K>] { @lives.mentions }
 
 // Whether a gap has fewer live keys than another, or as many and is nearer, or else isn't later.
 spec fn Ties.is_no_worse(self, gap: Int, other: Int, wanted: Int) -> Bool {
@@ -360,13 +360,13 @@ spec fn items_in(start: Size, end: Size) -> [Size] {
   if end <= start { [] } else { items_in(start, end - 1) + [end - 1] }
 }
 
-spec fn mentions_in<K: Key + Copy + Owned>(keys: Keys<K>, item: Size) -> [Mention<K>] {
+internal spec fn mentions_in<K: Key + Copy + Owned>(keys: Keys<K>, item: Size) -> [Mention<K>] {
   mentions_by(item, keys.uses, :use)
     + mentions_by(item, keys.introduces, :introduce)
     + mentions_by(item, keys.shares, :share)
 }
 
-spec fn mentions_of<K: Key + Copy + Owned>(items: [Keys<K>]) -> [Mention<K>] {
+internal spec fn mentions_of<K: Key + Copy + Owned>(items: [Keys<K>]) -> [Mention<K>] {
   last = items.last() else return []
   mentions_of(items[..items.size - 1]) + mentions_in(last, items.size - 1)
 }

@@ -1,6 +1,13 @@
 // The rules that aren't claims of any one call. The package's users can't import this file.
-import ./cleancuts { Keys, Ties }
-import ./relations { Mention, breaks_nothing, introductions, is_broken }
+
+part proofs/afresh
+
+import ./cleancuts { Keys, Ties, mentions_in, mentions_of }
+import ./gaps { is_rising }
+import ./relations {
+  Mention, Role, breaks_nothing, introductions, is_broken, meaning, mentions_by, needs,
+  stands_alone,
+}
 
 // `Ties.of` can't claim this itself, since a caller's `keys_of` may panic or never return.
 pub fn building_answers(items: [Keys<Text>]) -> Ties<Text> {
@@ -8,6 +15,53 @@ pub fn building_answers(items: [Keys<Text>]) -> Ties<Text> {
   claim terminates
 
   Ties.of(items, keys => keys)
+}
+
+// Makes a file as README.md says to, and reads it alone. Its items need each other, by each key,
+// exactly as they did in the whole list.
+pub fn file_means_the_same(items: [Keys<Text>], selection: [Size]) -> ProofOnly<Bool> {
+  require every item in selection { item < items.size }
+  claim result
+
+  whole = Ties.of(items, keys => keys)
+  file = whole.with_needs(selection)
+  lines = file.map(item => items[item])
+  alone = Ties.of(lines, keys => keys)
+  prove items.map(keys => keys) == items
+  prove lines.map(keys => keys) == items_at(items, file)
+  proof file_keeps_needs(items, file)
+  proof_only(has_same_needs(alone.mentions(), whole.mentions(), file))
+}
+
+// Whether the items of `alone` need each other as the items at `file` do in `whole`.
+spec fn has_same_needs(alone: [Mention<Text>], whole: [Mention<Text>], file: [Size]) -> Bool {
+  every item in 0..file.size {
+    every other in 0..file.size {
+      every key: Text {
+        item_needs(alone, item, other, key) == item_needs(whole, file[item], file[other], key)
+      }
+    }
+  }
+}
+
+spec fn item_needs(mentions: [Mention<Text>], item: Int, other: Int, key: Text) -> Bool {
+  any at in 0..mentions.size {
+    any needed in 0..mentions.size { is_need(mentions, at, needed, item, other, key) }
+  }
+}
+
+spec fn is_need(
+  mentions: [Mention<Text>],
+  at: Int,
+  needed: Int,
+  item: Int,
+  other: Int,
+  key: Text,
+) -> Bool {
+  needs(mentions, at, needed)
+    and mentions[at].item == item
+    and mentions[needed].item == other
+    and mentions[at].key == key
 }
 
 // No item is cut off from the latest introduction of a key that it mentions, or from an item that
