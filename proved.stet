@@ -2,19 +2,47 @@
 
 part proofs/afresh
 
-import ./cleancuts { Keys, Ties, mentions_in, mentions_of }
+import ./cleancuts { Keys, Span, Ties, mentions_in, mentions_of }
 import ./gaps { is_rising }
 import ./relations {
   Mention, Role, breaks_nothing, introductions, is_broken, meaning, mentions_by, needs,
   stands_alone,
 }
 
-// `Ties.of` can't claim this itself, since a caller's `keys_of` may panic or never return.
-pub fn building_answers(items: [Keys<Text>]) -> Ties<Text> {
+// A generic function is only proved for the types that it's called with. These two keep every call
+// proved for Text and Int keys, whatever the demo and the scripts happen to use.
+pub fn text_calls_answer(items: [Keys<Text>], selection: Span, wanted: Size, reach: Size) {
+  calls_answer(items, selection, wanted, reach)
+}
+
+pub fn int_calls_answer(items: [Keys<Int>], selection: Span, wanted: Size, reach: Size) {
+  calls_answer(items, selection, wanted, reach)
+}
+
+// It's enough for a position to be in the caller's own list, so no call asks more than README.md
+// says. `Ties.of` can't make these claims itself, since a `keys_of` may panic or never return.
+fn calls_answer<K: Key + Copy + Owned>(
+  items: [Keys<K>],
+  selection: Span,
+  wanted: Size,
+  reach: Size,
+) {
   claim never panics
   claim terminates
 
-  Ties.of(items, keys => keys)
+  ties = Ties.of(items, keys => keys)
+  _ = ties.pieces()
+  _ = ties.best_gap(wanted, reach)
+  _ = ties.best_cut(wanted, reach)
+  _ = ties.missing_keys()
+  if selection.end <= items.size { _ = ties.widen(selection) }
+  if wanted < items.size { _ = ties.with_needs([wanted]) }
+  if wanted <= items.size {
+    _ = ties.is_clean(wanted)
+    _ = ties.live_count(wanted)
+    _ = ties.carried(wanted)
+    _ = ties.cut_at(wanted)
+  }
 }
 
 // Makes a file as README.md says to, and reads it alone. Its items need each other, by each key,
