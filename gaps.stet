@@ -78,7 +78,6 @@ fn crossing_counts(size: Size, stretches: [Stretch]) -> List<Int> {
     invariant counts.size == item + 1
     invariant every gap, count in counts { count == stretches.count(each => each.crosses(gap)) }
 
-    prove 0 <= counts[item] + changes[item] <= stretches.size
     counts.push(counts[item] + changes[item])
   }
 

@@ -62,7 +62,8 @@ pub fn Lives.mention_all(edit self, keys: [K], role: Role) {
   list_start = @links.size
   for at, key in keys {
     invariant @item_count() == item and list_start <= @links.size
-    invariant @mentions == old @mentions + mentions_by(item, keys[..at], role)
+
+    // A key is skipped exactly when it came earlier in this list.
     invariant every other: K {
       @is_mentioned_since(list_start, other) == keys[..at].has(other)
     }

@@ -55,8 +55,6 @@ pub fn file_means_the_same(items: [Keys<Text>], selection: [Size]) -> ProofOnly<
   file = whole.with_needs(selection)
   lines = file.map(item => items[item])
   alone = Ties.of(lines, keys => keys)
-  prove items.map(keys => keys) == items
-  prove lines.map(keys => keys) == items_at(items, file)
   proof file_keeps_needs(items, file)
   proof_only(has_same_needs(alone.mentions(), whole.mentions(), file))
 }
@@ -105,9 +103,6 @@ pub proof fn keeps_what_came_before(
   require mentions[first].role is :introduce | :share
   require not is_introduced_between(mentions, first, later)
   claim not breaks_nothing(mentions, gap) or not separates(mentions, first, later, gap)
-
-  no_introductions_between(mentions, first, later)
-  prove is_broken(mentions, later, first, gap) == separates(mentions, first, later, gap)
 }
 
 spec fn separates(mentions: [Mention<Text>], first: Size, later: Size, gap: Size) -> Bool {
@@ -118,10 +113,4 @@ spec fn is_introduced_between(mentions: [Mention<Text>], first: Size, later: Siz
   first < later < mentions.size and any mention in mentions[first + 1..later + 1] {
     mention.key == mentions[first].key and mention.role is :introduce
   }
-}
-
-proof fn no_introductions_between(mentions: [Mention<Text>], first: Size, later: Size) {
-  require first < later < mentions.size, not is_introduced_between(mentions, first, later)
-  claim introductions(mentions[..later + 1], mentions[first].key)
-    == introductions(mentions[..first + 1], mentions[first].key)
 }

@@ -43,10 +43,17 @@ proof fn items_are_in_list(items: [Keys<Text>]) {
 
   if items.last() is some(keys) {
     items_are_in_list(items[..items.size - 1])
-    are_all_by(items.size - 1, keys.uses, :use)
-    are_all_by(items.size - 1, keys.introduces, :introduce)
-    are_all_by(items.size - 1, keys.shares, :share)
+    are_all_by_item(keys, items.size - 1)
   }
+}
+
+proof fn are_all_by_item(keys: Keys<Text>, item: Size) {
+  claim every mention in mentions_in(keys, item) { mention.item == item }
+
+  // It holds for each of the item's three lists.
+  are_all_by(item, keys.uses, :use)
+  are_all_by(item, keys.introduces, :introduce)
+  are_all_by(item, keys.shares, :share)
 }
 
 proof fn are_all_by(item: Size, keys: [Text], role: Role) {
@@ -64,6 +71,7 @@ proof fn renumber_item(keys: Keys<Text>, item: Size, file: [Size]) {
   require item < file.size
   claim renumbered(mentions_in(keys, item), file) == mentions_in(keys, file[item])
 
+  // It holds for each of the item's three lists.
   renumber_list(item, keys.uses, :use, file)
   renumber_list(item, keys.introduces, :introduce, file)
   renumber_list(item, keys.shares, :share, file)
@@ -76,9 +84,7 @@ proof fn item_is_kept_whole(keys: Keys<Text>, item: Size, file: [Size]) {
     kept(mentions_in(keys, item), file).is_empty()
   }
 
-  are_all_by(item, keys.uses, :use)
-  are_all_by(item, keys.introduces, :introduce)
-  are_all_by(item, keys.shares, :share)
+  are_all_by_item(keys, item)
 }
 
 proof fn file_has_kept_mentions(items: [Keys<Text>], file: [Size]) {
@@ -96,34 +102,16 @@ proof fn prefix_has_kept_mentions(items: [Keys<Text>], file: [Size], end: Size, 
   claim renumbered(mentions_of(items_at(items, file)[..count]), file)
     == kept(mentions_of(items[..end]), file)
 
-  chosen = items_at(items, file)
-  if end == 0 {
-    prove count == 0 by {
-      if count > 0 { prove file[0] < end }
-    }
-  } else {
+  if end > 0 {
     last = end - 1
-    prove items[..end][..last] == items[..last]
-    prove mentions_of(items[..end]) == mentions_of(items[..last]) + mentions_in(items[last], last)
     item_is_kept_whole(items[last], last, file)
     if count > 0 and file[count - 1] == last {
       prefix_has_kept_mentions(items, file, last, count - 1)
-      prove chosen[..count][..count - 1] == chosen[..count - 1]
-      prove mentions_of(chosen[..count])
-        == mentions_of(chosen[..count - 1]) + mentions_in(items[last], count - 1)
       renumber_item(items[last], count - 1, file)
     } else {
-      prove not file.has(last)
       prefix_has_kept_mentions(items, file, last, count)
     }
   }
-}
-
-proof fn renumbering_keeps_meaning(mentions: [Mention<Text>], file: [Size], at: Int) {
-  require 0 <= at < mentions.size
-  claim meaning(renumbered(mentions, file), at) == meaning(mentions, at)
-
-  prove renumbered(mentions, file)[..at + 1] == renumbered(mentions[..at + 1], file)
 }
 
 proof fn renumbering_keeps_item_needs(
@@ -142,9 +130,6 @@ proof fn renumbering_keeps_item_needs(
     every needed in 0..mentions.size {
       needs(renumbered(mentions, file), at, needed) == needs(mentions, at, needed)
     }
-  } by {
-    renumbering_keeps_meaning(mentions, file, at)
-    renumbering_keeps_meaning(mentions, file, needed)
   }
 }
 
@@ -163,10 +148,7 @@ proof fn is_at_its_place(mentions: [Mention<Text>], file: [Size], at: Int) {
   claim there < kept(mentions, file).size and kept(mentions, file)[there] == mentions[at]
   claim kept(mentions, file)[..there + 1] == kept(mentions[..at + 1], file)
 
-  prove mentions[..at + 1] == mentions[..at] + [mentions[at]]
-  prove kept(mentions[..at + 1], file) == kept(mentions[..at], file) + [mentions[at]]
   prove mentions == mentions[..at + 1] + mentions[at + 1..]
-  filter_join(mentions[..at + 1], mentions[at + 1..], mention => file.has(mention.item))
 }
 
 // Where a kept mention came from.
@@ -196,7 +178,6 @@ proof fn dropping_keeps_item_needs(
     }
   } by {
     dropping_keeps_needs(mentions, file, at, needed)
-    prove is_need(part, place(mentions, file, at), place(mentions, file, needed), item, other, key)
   }
 
   prove every at in 0..part.size {
@@ -207,7 +188,6 @@ proof fn dropping_keeps_item_needs(
     from = source(mentions, file, at)
     to = source(mentions, file, needed)
     dropping_keeps_needs(mentions, file, from, to)
-    prove is_need(mentions, from, to, item, other, key)
   }
 }
 
@@ -251,19 +231,17 @@ proof fn dropping_keeps_meanings(
     == (max(kept_introductions(mentions, file, key, at + 1), 1)
       == max(kept_introductions(mentions, file, key, later + 1), 1))
 
-  keeps_some_introductions(mentions, file, key, 0, at + 1)
   keeps_some_introductions(mentions, file, key, at + 1, later + 1)
   if meaning(mentions, at) != meaning(mentions, later) {
     second = introduction(mentions[..later + 1], key, meaning(mentions, later))
-    prove mentions[..later + 1][..second + 1] == mentions[..second + 1]
     first = introduction(mentions[..second], key, meaning(mentions, at))
-    prove mentions[..second][..first + 1] == mentions[..first + 1]
     prove needs(mentions, at, first) and needs(mentions, later, second)
     if second <= at {
       keeps_some_introductions(mentions, file, key, second + 1, at + 1)
     }
 
-    prove at < second
+    // The file has both introductions, and the second comes between the two mentions.
+    prove first < second and at < second <= later
     keeps_this_introduction(mentions, file, key, first)
     keeps_this_introduction(mentions, file, key, second)
     keeps_some_introductions(mentions, file, key, first + 1, second)

@@ -13,10 +13,6 @@ proof fn uncrossed_is_clean<K: Key + Copy + Owned>(ties: Ties<K>, gap: Int) {
   } else {
     prove every at in 0..mentions.size {
       every needed in 0..mentions.size { not is_broken(mentions, at, needed, gap) }
-    } by {
-      if is_broken(mentions, at, needed, gap) {
-        broken_is_crossed(ties.lives, stretches, at, needed, gap)
-      }
     }
   }
 }

@@ -125,8 +125,6 @@ pub proof fn lives_are_in_order<K: Key + Copy + Owned>(
   live_is_crossing(lives, stretches, first, gap)
   prove every at in 0..first + 1 {
     lives.mentions[at].key != lives.all[later].key or not is_live(lives.mentions, at, gap)
-  } by {
-    live_is_crossing(lives, stretches, at, gap)
   }
 }
 
@@ -138,14 +136,6 @@ proof fn live_is_crossing<K: Key + Copy + Owned>(
 ) {
   require lives.are_stretches(stretches), 0 <= at < lives.links.size
   claim is_live(lives.mentions, at, gap) == stretches[lives.links[at].life].crosses(gap)
-
-  n = lives.links[at].life
-  life = lives.all[n]
-  if stretches[n].crosses(gap) and life.last_provider is some(provider) {
-    prove needs(lives.mentions, at, provider)
-    prove is_broken(lives.mentions, life.first, provider, gap)
-      or is_broken(lives.mentions, life.last, provider, gap)
-  }
 }
 
 // Only an introduction ends a life, so a life with no provider has all of its key's mentions.
