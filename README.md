@@ -88,6 +88,8 @@ answers that you get.
 - `best_gap` and `best_cut` choose as the table says, and find a gap whenever one is in reach.
 - `missing_keys` has every key that's used but never introduced or shared, once, and no others, in
   the order of their first uses.
+- Naming a key again in one of an item's lists changes none of the relations or orders above. This
+  is proved for Text keys.
 - Every call whose positions are in the list answers: it doesn't panic or run forever, unless memory
   runs out.
 

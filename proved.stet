@@ -90,6 +90,16 @@ spec fn is_need(
     and mentions[at].key == key
 }
 
+// Naming a key again, anywhere later in the same list, leaves an item's mentions as they were.
+pub proof fn repeat_is_ignored(item: Size, role: Role, before: [Text], key: Text, after: [Text]) {
+  require before.has(key)
+  claim mentions_by(item, before + [key] + after, role) == mentions_by(item, before + after, role)
+
+  if after.size > 0 {
+    repeat_is_ignored(item, role, before, key, after[..after.size - 1])
+  }
+}
+
 // No item is cut off from the latest introduction of a key that it mentions, or from an item that
 // has shared the key since. That's stated without `needs` or `meaning`, so that a mistake in those
 // definitions would show here.
