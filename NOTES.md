@@ -22,9 +22,12 @@ SPEC.md leaves these open. Each has the answer that the package gives today.
 4. A widened selection has all that was selected, stands alone, and stops at the first clean cuts.
 5. No cut within reach of the wanted position carries fewer keys than the one that's chosen.
 6. With the items to repeat, each side of a cut has everything that its items need.
+7. A file made by `with_needs`, or from Cuts' lists, has the same relations when it's read afresh.
+8. A call answers unless a position is outside the list, and then it panics.
 
 ## Other rules
 - Items with no keys are related to nothing, so each is a piece unless a relation passes over it.
 - Naming a key twice in one of an item's lists is the same as naming it once.
 - A carry list is in the order in which its keys were first mentioned. A key that's introduced
-  again counts as a new one.
+  again counts as a new one. Within an item, uses come first, then introductions, then shares.
+- `missing_keys` is in the order of the keys' first uses.

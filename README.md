@@ -79,26 +79,33 @@ answers that you get.
 - The pieces join back into the list. Each is between clean cuts, isn't empty and contains no clean
   cut.
 - A carry list holds every key that crosses its cut, once, and no others, in the order of their
-  first mentions. `live_count` is its size.
+  first mentions. A key that's introduced again counts as a new one. `live_count` is its size.
 - `widen` stops at the first clean cut on each side, and leaves an empty selection as it is.
 - `with_needs` gives the smallest set that has the selection and all that it needs, in order.
 - A file made by `with_needs` means the same when it's read afresh: its items need each other, by
-  the same keys, exactly as they did in the whole list. This is proved for Text keys.
+  the same keys, exactly as they did in the whole list.
 - With a Cut's repeated items, each part has all that it needs, and none of them could be left out.
 - `best_gap` and `best_cut` choose as the table says, and find a gap whenever one is in reach.
 - `missing_keys` has every key that's used but never introduced or shared, once, and no others, in
   the order of their first uses.
-- Naming a key again in one of an item's lists changes none of the relations or orders above. This
-  is proved for Text keys.
-- Every call whose positions are in the list answers: it doesn't panic or run forever, unless memory
-  runs out.
+- Naming a key again in one of an item's lists changes none of these relations or orders.
+- A call with no position outside the list always answers. It doesn't panic or run forever.
 
-The proofs are checked for Text and Int keys. `Ties.of` is proved for the `keys_of`
-functions in this folder.
+Where the proofs stop:
+- They're checked for Text and Int keys. Reading afresh and naming a key again are proved for Text.
+- `Ties.of` calls your `keys_of`, which may fail, panic or never return. It's proved for a list of
+  Keys, and a Builder for any Keys that you add.
+- They suppose that memory doesn't run out, and don't say how long a call takes.
+
+## What's checked at run time
+That a gap, an item or a selection is in the list. A call panics if it isn't, and tests show that
+for each call. The build also keeps some checks of the package's own indexes and sums, which
+`stet add` counts as unproved guards. They can't fail, since a call is proved to answer.
 
 ## What's only tested
-- That a gap, an item or a selection outside the list panics.
-- That a file made from a Cut's lists has the same relations when it's read afresh.
+- That a file made from Cuts' lists has the same relations when it's read afresh.
+- That a failure of `keys_of` reaches the caller.
+- The demo.
 - Speed, on five shapes of a million items (test/long_lists.stet).
 
 The tests also compare the calls with a slow version that looks at every pair of items.
