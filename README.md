@@ -71,6 +71,8 @@ as the demo does. A Cut's lists serve everything on one side, which is more than
 Building takes time and memory in proportion to the items and their keys, under a second for a
 million items. After that, `best_gap` looks at each gap in reach and `missing_keys` at each key. The
 other calls take time that grows with the keys and items in their answers, and barely with the list.
+`with_needs` and `cut_at` also step between the related items that they return, but just once from
+one to another, however many keys tie them.
 
 ## What's proved
 relations.stet defines "needs" for the proofs, and they reach from the Keys that you pass to the
@@ -106,6 +108,7 @@ for each call. The build also keeps some checks of the package's own indexes and
 - That a file made from Cuts' lists has the same relations when it's read afresh.
 - That a failure of `keys_of` reaches the caller.
 - The demo.
-- Speed, on five shapes of a million items (test/long_lists.stet).
+- Speed, on six shapes of a million items (test/long_lists.stet), and on items with thousands of
+  keys (tests/wide.tests).
 
 The tests also compare the calls with a slow version that looks at every pair of items.

@@ -9,6 +9,7 @@ pub module
 part proofs/cleancuts
 
 import ./gaps { Gaps, is_rising }
+import ./leads { are_valid, follow, is_closed }
 import ./lives {
   Lives, broken_is_crossed, crossed_is_broken, lives_are_in_order, needs_are_within_lives,
   unprovided_are_missing,
@@ -76,7 +77,8 @@ pub fn Builder.finish(take self) -> Ties<K> {
 
   size = @lives.item_count()
   gaps = Gaps.new(size, @lives.stretches())
-  Ties { size, lives: take @lives, gaps }
+  leads = @lives.leads()
+  Ties { size, lives: take @lives, gaps, leads }
 }
 
 // What ties the items of one list together. It holds the keys, but not the items.
@@ -86,9 +88,13 @@ pub type Ties<K: Key + Copy + Owned> {
   lives: Lives<K>,
   // It has a stretch for each life.
   gaps: Gaps,
+  // Following these from an item finds all that it needs.
+  leads: List<List<Size>>,
 }
   claim @size == @lives.item_count() and @lives.is_between_items()
   claim @gaps.counts.size == @size + 1 and @lives.are_stretches(@gaps.stretches)
+  claim @leads.size == @size and are_valid(@leads)
+  claim every items: List<Size> { is_closed(@leads, items) == stands_alone(@mentions(), items) }
 
 // Works out the ties of a list. `keys_of` is called once for each item, in order, and a failure of
 // it is passed on.
@@ -234,7 +240,7 @@ pub fn Ties.with_needs(self, selection: [Size]) -> List<Size> {
   claim is_rising(result) and includes(result, selection) and stands_alone(@mentions(), result)
   claim every item in result { item < @size and is_forced(@mentions(), selection, item) }
 
-  @lives.with_needs(selection)
+  follow(@leads, selection)
 }
 
 // Describes the cut at this gap, with the items to repeat so that each part stands alone.
@@ -279,7 +285,7 @@ fn Ties.needed_by_both_parts(self, gap: Size) -> List<Size> {
     both_parts_need_provider(self, gap, crossing[i])
   }
 
-  needed = @lives.with_needs(providers)
+  needed = @with_needs(providers)
   proof providers_mend(self, gap, needed)
   needed
 }

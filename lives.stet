@@ -1,13 +1,13 @@
-// Sorts the mentions of keys into lives, and follows them to find what an item needs. A life is one
-// meaning of a key: it lasts until the key is introduced again. Only mentions in the same life can
-// be related.
+// Sorts the mentions of keys into lives. A life is one meaning of a key: it lasts until the key is
+// introduced again. Only mentions in the same life can be related.
 
 part proofs/lives
 
 import ./gaps { Stretch, are_in_order, is_rising }
+import ./leads { are_valid, is_closed }
 import ./relations {
-  Mention, Role, includes, introductions, is_broken, is_forced, is_live, is_live_first,
-  is_mentioned_first, is_missing, key_crosses, meaning, mentions_by, needs, stands_alone,
+  Mention, Role, introductions, is_broken, is_live, is_live_first, is_mentioned_first, is_missing,
+  key_crosses, meaning, mentions_by, needs, stands_alone,
 }
 
 pub data Life<K: Key + Copy + Owned> {
@@ -128,80 +128,45 @@ pub fn Lives.last_providing_item(self, life: Size) -> Size {
   @links[@all[life].last_provider else panic("only asked of a life that has a provider")].item
 }
 
-// Returns these items and all that they need, directly or not, in order.
-pub fn Lives.with_needs(self, items: [Size]) -> List<Size> {
-  proved require @is_between_items() and every item in items { item < @item_count() }
-  claim never panics
-  claim is_rising(result) and includes(result, items) and stands_alone(@mentions, result)
-  claim every item in result { item < @item_count() and is_forced(@mentions, items, item) }
+// For each item, the others that it leads to. Following them finds all that it needs.
+pub fn Lives.leads(self) -> List<List<Size>> {
+  proved require @is_between_items()
+  claim result.size == @item_count() and are_valid(result)
+  claim every items: List<Size> { is_closed(result, items) == stands_alone(@mentions, items) }
 
-  var found = Set.of(items), pending = found.keys(), followed = Set<Size>()
-  proof distinct_items_fit(found, @item_count())
-  while pending.pop() is some(item) {
-    // An item is only ever pending once, when it's first found.
-    decreases pending.size + @item_count() - found.size
-    invariant @is_on_track(items, found, pending, followed)
-    invariant found.size <= @item_count()
-    invariant every waiting in pending { waiting + 1 < @starts.size }
-    invariant every link in @links {
-      if found.has(link.item) { pending.has(link.item) or followed.has(link.life) }
-    }
-
-    proof distinct_items_fit(found, @item_count())
-    spec surplus = pending.size - found.size
-    for at in @starts[item]..@starts[item + 1] {
-      invariant found.has(item) and @is_on_track(items, found, pending, followed)
-      invariant pending.size - found.size == surplus
-      invariant every i, link in @links {
-        if found.has(link.item) {
-          pending.has(link.item) or followed.has(link.life) or (link.item == item and i >= at)
-        }
-      }
-
-      // Following each life once keeps a transaction of n items from taking n * n steps.
-      life = @links[at].life
-      proof providers_are_forced(self, items, at)
-      if followed.add(life) { @add_providers(life, edit found, edit pending) }
-    }
-
-    proof distinct_items_fit(found, @item_count())
+  leads = List.filled_by(@item_count(), item => @leads_of(item))
+  prove every items: List<Size> { is_closed(leads, items) == stands_alone(@mentions, items) } by {
+    closed_is_standing_alone(self, leads, items)
   }
 
-  var in_order = found.keys()
-  in_order.sort_by_int(item => item)
-  prove is_rising(in_order)
-  prove every at in 0..@links.size {
-    every needed in 0..@links.size {
-      if needs(@mentions, at, needed) and found.has(@mentions[at].item) {
-        found.has(@mentions[needed].item)
-      }
-    }
-  } by {
-    needs_are_within_lives(self, at, needed)
-  }
-
-  in_order
+  leads
 }
 
-// Adds a life's providers to `found`, and those that weren't there to `pending` too.
-fn Lives.add_providers(self, life: Size, edit found: Set<Size>, edit pending: List<Size>) {
-  claim every at, link in @links {
-    if @provides(at, life) { found.has(link.item) }
-  }
+// A mention leads to its life's last provider, and to the one before itself. Those reach the rest,
+// so a transaction of n items has about 2 * n leads and not n * n.
+fn Lives.leads_of(self, item: Size) -> List<Size> {
+  proved require item < @item_count()
+  claim is_rising(result) and @are_leads(item, result)
 
-  claim @has_grown(life, old found, old pending, found, pending)
-  claim pending.size - old pending.size == found.size - old found.size
-
-  var next = @all[life].last_provider
-  while next is some(at) {
-    decreases (next else -1) + 1
-    invariant if next is some(link) { @provides(link, life) }
-    invariant every i, link in @links {
-      if @provides(i, life) { found.has(link.item) or (next is some(last) and i <= last) }
+  var targets = List<Size>()
+  for at in @starts[item]..@starts[item + 1] {
+    invariant every target: Size {
+      targets.has(target)
+        == (target != item and any i in @starts[item]..at { @links_to(i, target) })
     }
 
-    provider = @links[at]
-    if found.add(provider.item) { pending.push(provider.item) }
-    next = provider.earlier_provider
+    link = @links[at]
+    if link.earlier_provider is some(earlier) and @links[earlier].item != item {
+      targets.push(@links[earlier].item)
+    }
+
+    if @all[link.life].last_provider is some(last) and @links[last].item != item {
+      targets.push(@links[last].item)
+    }
   }
+
+  // However many keys tie two items, a search only takes one step between them.
+  targets.sort_by_int(target => target)
+  targets.dedup()
+  targets
 }

@@ -10,53 +10,72 @@ spec fn Lives.is_mentioned_since(self, start: Int, key: K) -> Bool {
   any at, mention in @mentions { at >= start and mention.key == key }
 }
 
-// Whether a search has found nothing needless, and has every provider of the lives that it
-// followed.
-spec fn Lives.is_on_track(
-  self,
+// Whether a link refers to a provider in this item: its life's last, or the last before it.
+spec fn Lives.links_to(self, at: Int, item: Int) -> Bool {
+  0 <= at < @links.size
+    and ((@links[at].earlier_provider is some(earlier) and @links[earlier].item == item)
+      or (@all[@links[at].life].last_provider is some(last) and @links[last].item == item))
+}
+
+spec fn Lives.are_leads(self, item: Int, targets: [Size]) -> Bool {
+  every target: Size {
+    targets.has(target)
+      == (target != item and any at, link in @links { link.item == item and @links_to(at, target) })
+  }
+}
+
+proof fn closed_is_standing_alone<K: Key + Copy + Owned>(
+  lives: Lives<K>,
+  leads: [List<Size>],
   items: [Size],
-  found: Set<Size>,
-  pending: [Size],
-  followed: Set<Size>,
-) -> Bool {
-  (every item in items { found.has(item) })
-    and (every item in pending { found.has(item) })
-    and (every item in found { item < @item_count() and is_forced(@mentions, items, item) })
-    and every at, link in @links {
-      if followed.has(link.life) and @mentions[at].role is not :use { found.has(link.item) }
+) {
+  require lives.is_between_items(), leads.size == lives.item_count()
+  require every item, targets in leads { lives.are_leads(item, targets) }
+  claim is_closed(leads, items) == stands_alone(lives.mentions, items)
+
+  if is_closed(leads, items) {
+    prove every at, link in lives.links {
+      every target: Size {
+        if items.has(link.item) and lives.links_to(at, target) { items.has(target) }
+      }
     }
-}
 
-// Whether nothing was lost, and all that's new provides this life and is both found and pending.
-spec fn Lives.has_grown(
-  self,
-  life: Int,
-  old_found: Set<Size>,
-  old_pending: [Size],
-  found: Set<Size>,
-  pending: [Size],
-) -> Bool {
-  (every item in old_found { found.has(item) })
-    and (every item in old_pending { pending.has(item) })
-    and (every item in pending { old_pending.has(item) or found.has(item) })
-    and every item in found {
-      old_found.has(item)
-        or (pending.has(item)
-          and any at, link in @links { link.item == item and @provides(at, life) })
+    prove every at in 0..lives.links.size {
+      every needed in 0..lives.links.size {
+        if needs(lives.mentions, at, needed) and items.has(lives.mentions[at].item) {
+          items.has(lives.mentions[needed].item)
+        }
+      }
+    } by {
+      needs_are_within_lives(lives, at, needed)
+      if lives.all[lives.links[at].life].last_provider is some(last) {
+        chain_is_followed(lives, items, last, needed)
+      }
     }
+  }
 }
 
-proof fn distinct_items_fit(items: Set<Size>, count: Size) {
-  require every item in items { item < count }
-  claim items.size <= count
+// Going back from one of a life's providers passes every earlier one.
+proof fn chain_is_followed<K: Key + Copy + Owned>(
+  lives: Lives<K>,
+  items: [Size],
+  from: Int,
+  to: Int,
+) {
+  require 0 <= to <= from < lives.links.size, lives.provides(to, lives.links[from].life)
+  require items.has(lives.links[from].item)
+  require every at, link in lives.links {
+    every target: Size {
+      if items.has(link.item) and lives.links_to(at, target) { items.has(target) }
+    }
+  }
 
-  pigeonhole_in_range(items.keys(), item => item, 0, count)
-}
+  decreases from
+  claim items.has(lives.links[to].item)
 
-proof fn providers_are_forced<K: Key + Copy + Owned>(lives: Lives<K>, items: [Size], at: Int) {
-  require 0 <= at < lives.links.size, is_forced(lives.mentions, items, lives.links[at].item)
-  claim every needed, link in lives.links {
-    if lives.provides(needed, lives.links[at].life) { is_forced(lives.mentions, items, link.item) }
+  if to < from and lives.links[from].earlier_provider is some(earlier) {
+    prove lives.links_to(from, lives.links[earlier].item)
+    chain_is_followed(lives, items, earlier, to)
   }
 }
 

@@ -65,6 +65,19 @@ fn nested_transactions() {
   }
 }
 
+// The first line defines every name, and each of the others uses the same one.
+fn large_header() {
+  ties = ties_of(item => {
+    if item > 0 { return Keys { uses: ["name 7"] } }
+    Keys { introduces: List.filled_by(size, n => "name {n}") }
+  })
+
+  for item in 1..size {
+    check("a line needs the header", ties.with_needs([item]) == [0, item])
+    check("a cut repeats the header", ties.cut_at(item).prepend_to_second == [0])
+  }
+}
+
 fn timed(name: Str, run: fn() fails Wrong) {
   start = Clock.monotonic()
   run()
@@ -77,4 +90,5 @@ fn main() {
   timed("one transaction", one_transaction)
   timed("a chain of definitions", chain_of_definitions)
   timed("nested transactions", nested_transactions)
+  timed("a large header", large_header)
 }
