@@ -11,8 +11,7 @@ part proofs/cleancuts
 import ./gaps { Gaps, is_rising }
 import ./leads { are_valid, follow, is_closed }
 import ./lives {
-  Lives, broken_is_crossed, crossed_is_broken, lives_are_in_order, needs_are_within_lives,
-  unprovided_are_missing,
+  Lives, broken_is_crossed, crossed_is_broken, lives_are_in_order, unprovided_are_missing,
 }
 import ./relations {
   Mention, breaks_nothing, includes, is_broken, is_forced, is_live_first, is_mentioned_first,

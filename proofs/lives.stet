@@ -47,6 +47,8 @@ proof fn closed_is_standing_alone<K: Key + Copy + Owned>(
         }
       }
     } by {
+      // The needed mention is in the same life, so it's on the chain from that life's last
+      // provider.
       needs_are_within_lives(lives, at, needed)
       if lives.all[lives.links[at].life].last_provider is some(last) {
         chain_is_followed(lives, items, last, needed)
@@ -74,7 +76,6 @@ proof fn chain_is_followed<K: Key + Copy + Owned>(
   claim items.has(lives.links[to].item)
 
   if to < from and lives.links[from].earlier_provider is some(earlier) {
-    prove lives.links_to(from, lives.links[earlier].item)
     chain_is_followed(lives, items, earlier, to)
   }
 }
@@ -91,7 +92,7 @@ pub spec fn Lives.are_stretches(self, stretches: [Stretch]) -> Bool {
   }
 }
 
-pub proof fn needs_are_within_lives<K: Key + Copy + Owned>(lives: Lives<K>, at: Int, needed: Int) {
+proof fn needs_are_within_lives<K: Key + Copy + Owned>(lives: Lives<K>, at: Int, needed: Int) {
   require 0 <= at < lives.links.size, 0 <= needed < lives.links.size
   claim needs(lives.mentions, at, needed)
     == (lives.links[at].life == lives.links[needed].life
