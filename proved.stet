@@ -11,12 +11,24 @@ import ./relations {
 
 // A generic function is only proved for the types that it's called with. These two keep every call
 // proved for Text and Int keys, whatever the demo and the scripts happen to use.
-pub fn text_calls_answer(items: [Keys<Text>], selection: Span, wanted: Size, reach: Size) {
-  calls_answer(items, selection, wanted, reach)
+pub fn text_calls_answer(
+  items: [Keys<Text>],
+  selection: Span,
+  picks: [Size],
+  wanted: Size,
+  reach: Size,
+) {
+  calls_answer(items, selection, picks, wanted, reach)
 }
 
-pub fn int_calls_answer(items: [Keys<Int>], selection: Span, wanted: Size, reach: Size) {
-  calls_answer(items, selection, wanted, reach)
+pub fn int_calls_answer(
+  items: [Keys<Int>],
+  selection: Span,
+  picks: [Size],
+  wanted: Size,
+  reach: Size,
+) {
+  calls_answer(items, selection, picks, wanted, reach)
 }
 
 // It's enough for a position to be in the caller's own list, so no call asks more than README.md
@@ -24,6 +36,7 @@ pub fn int_calls_answer(items: [Keys<Int>], selection: Span, wanted: Size, reach
 fn calls_answer<K: Key + Copy + Owned>(
   items: [Keys<K>],
   selection: Span,
+  picks: [Size],
   wanted: Size,
   reach: Size,
 ) {
@@ -36,7 +49,7 @@ fn calls_answer<K: Key + Copy + Owned>(
   _ = ties.best_cut(wanted, reach)
   _ = ties.missing_keys()
   if selection.end <= items.size { _ = ties.widen(selection) }
-  if wanted < items.size { _ = ties.with_needs([wanted]) }
+  if picks.all(item => item < items.size) { _ = ties.with_needs(picks) }
   if wanted <= items.size {
     _ = ties.is_clean(wanted)
     _ = ties.live_count(wanted)
