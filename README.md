@@ -85,7 +85,8 @@ answers that you get.
 - `widen` stops at the first clean cut on each side, and leaves an empty selection as it is.
 - `with_needs` gives the smallest set that has the selection and all that it needs, in order.
 - A file made by `with_needs` means the same when it's read afresh: its items need each other, by
-  the same keys, exactly as they did in the whole list.
+  the same keys, exactly as they did in the whole list. So does a file of the items between two
+  cuts, with the first Cut's `prepend_to_second` and the second's `append_to_first`.
 - With a Cut's repeated items, each part has all that it needs, and none of them could be left out.
 - `best_gap` and `best_cut` choose as the table says, and find a gap whenever one is in reach.
 - `missing_keys` has every key that's used but never introduced or shared, once, and no others, in
@@ -105,7 +106,6 @@ for each call. The build also keeps some checks of the package's own indexes and
 `stet add` counts as unproved guards. They can't fail, since a call is proved to answer.
 
 ## What's only tested
-- That a file made from Cuts' lists has the same relations when it's read afresh.
 - That a failure of `keys_of` reaches the caller.
 - The demo.
 - Speed, on six shapes of a million items (test/long_lists.stet), and on items with thousands of

@@ -358,7 +358,7 @@ spec fn Ties.is_no_worse(self, gap: Int, other: Int, wanted: Int) -> Bool {
       <= (@live_count(other), (other - wanted).abs(), other)
 }
 
-spec fn items_in(start: Size, end: Size) -> [Size] {
+internal spec fn items_in(start: Size, end: Size) -> [Size] {
   decreases end
   claim every item: Size { result.has(item) == (start <= item < end) }
 

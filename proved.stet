@@ -2,7 +2,7 @@
 
 part proofs/afresh
 
-import ./cleancuts { Keys, Span, Ties, mentions_in, mentions_of }
+import ./cleancuts { Keys, Span, Ties, items_in, mentions_in, mentions_of }
 import ./gaps { is_rising }
 import ./relations {
   Mention, Role, breaks_nothing, introductions, is_broken, meaning, mentions_by, needs,
@@ -68,6 +68,31 @@ pub fn file_means_the_same(items: [Keys<Text>], selection: [Size]) -> ProofOnly<
   file = whole.with_needs(selection)
   lines = file.map(item => items[item])
   alone = Ties.of(lines, keys => keys)
+  proof file_keeps_needs(items, file)
+  proof_only(has_same_needs(alone.mentions(), whole.mentions(), file))
+}
+
+// The same is true of the items between two cuts, with those that the Cuts say to repeat. With an
+// end of the list as one of the cuts, that's either part of the other.
+pub fn cut_file_means_the_same(items: [Keys<Text>], span: Span) -> ProofOnly<Bool> {
+  require span.end <= items.size
+  claim result
+
+  whole = Ties.of(items, keys => keys)
+  before = whole.cut_at(span.start).prepend_to_second
+  after = whole.cut_at(span.end).append_to_first
+  between: List<Size> = List.filled_by(span.end - span.start, n => span.start + n)
+  prove every item in span.start..span.end { between[item - span.start] == item }
+  prove every item: Size { between.has(item) == (span.start <= item < span.end) }
+
+  // The file is the overlap of the first cut's second part and the second cut's first part.
+  spec second = before + items_in(span.start, items.size)
+  spec first = items_in(0, span.end) + after
+
+  file = before + between + after
+  lines = file.map(item => items[item])
+  alone = Ties.of(lines, keys => keys)
+  proof overlap_stands_alone(whole.mentions(), second, first, file)
   proof file_keeps_needs(items, file)
   proof_only(has_same_needs(alone.mentions(), whole.mentions(), file))
 }

@@ -1,6 +1,6 @@
-// The lemmas behind `file_means_the_same`. A file's mentions are those of the whole list that it
-// kept, with their items renumbered. Dropping the others changes no meaning, because the file has
-// the introduction that each of its mentions refers to.
+// The lemmas behind `file_means_the_same` and `cut_file_means_the_same`. A file's mentions are
+// those of the whole list that it kept, with their items renumbered. Dropping the others changes no
+// meaning, because the file has the introduction that each of its mentions refers to.
 
 part of proved
 
@@ -36,6 +36,12 @@ proof fn file_keeps_needs(items: [Keys<Text>], file: [Size]) {
     renumbering_keeps_item_needs(alone, file, item, other, key)
     dropping_keeps_item_needs(whole, file, file[item], file[other], key)
   }
+}
+
+proof fn overlap_stands_alone(mentions: [Mention<Text>], a: [Size], b: [Size], overlap: [Size]) {
+  require stands_alone(mentions, a), stands_alone(mentions, b)
+  require every item: Size { overlap.has(item) == (a.has(item) and b.has(item)) }
+  claim stands_alone(mentions, overlap)
 }
 
 proof fn items_are_in_list(items: [Keys<Text>]) {
