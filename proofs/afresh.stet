@@ -154,6 +154,7 @@ proof fn is_at_its_place(mentions: [Mention<Text>], file: [Size], at: Int) {
   claim there < kept(mentions, file).size and kept(mentions, file)[there] == mentions[at]
   claim kept(mentions, file)[..there + 1] == kept(mentions[..at + 1], file)
 
+  // The mentions that are kept later all go after it.
   prove mentions == mentions[..at + 1] + mentions[at + 1..]
 }
 
