@@ -58,6 +58,16 @@ test "a failure to read an item's keys reaches the caller" {
   }) fails NotANumber { word: "x" }
 }
 
+test "keys_of is called once for each item, in order, so it can keep state" {
+  var seen = List<Int>()
+  _ = Ties<Int>.of([5, 3, 5, 9], item => {
+    seen.push(item)
+    Keys { shares: [item] }
+  })
+
+  expect seen == [5, 3, 5, 9]
+}
+
 test "a cut is clean exactly when no relation crosses it" (lines: Lines) {
   (found, model) = ties_and_model(lines)
   expect found.size == lines.size
