@@ -8,12 +8,17 @@ SPEC.md leaves these open. Each has the answer that the package gives today.
 - **What if a key is introduced twice?** It starts afresh, as a reused transaction id or a reassigned
   variable does. Mentions on the two sides of the second introduction aren't related.
 - **What if a key is mentioned before it's introduced?** That's a forward reference to its first
-  introduction. This may join items that a log didn't mean to join, but it never separates any.
+  introduction. It never separates items, but it can hide that a log's start is lost. If a log
+  begins partway through transaction 7 and a later one reuses that id, the two are joined. If it
+  uses x and only redefines it later, even by `x = x + 1`, `missing_keys` doesn't list x. The
+  alternative is to give early mentions a meaning of their own, and have no forward references.
 - **What makes a cut damaging?** The number of keys that it carries, and not the number of items
-  that it repeats.
+  that it repeats. So a cut through one transaction of 1,000 lines, which repeats them all, is
+  chosen over one that carries two names and repeats a single line.
 - **When does a selection stand alone?** It can mean "between two clean cuts" or "with all that it
   needs", so there's a call for each. The first also takes in a relation that passes over the
-  selection without touching it.
+  selection without touching it, so a key that relates the first line to the last widens any
+  selection that isn't empty to the whole list.
 
 ## Rules that must always hold
 1. A cut is called clean exactly when no relation crosses it.
@@ -24,6 +29,7 @@ SPEC.md leaves these open. Each has the answer that the package gives today.
 6. With the items to repeat, each side of a cut has everything that its items need.
 7. A file made by `with_needs`, or from Cuts' lists, has the same relations when it's read afresh.
 8. A call answers unless a position is outside the list, and then it panics.
+9. Keys that aren't in its answer don't slow `with_needs` or `cut_at`, even in items that are.
 
 ## Other rules
 - Items with no keys are related to nothing, so each is a piece unless a relation passes over it.

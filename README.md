@@ -40,9 +40,10 @@ and run `tmp/demo`.
 | `uses` a key | The item that introduces it, and those that share it |
 | `shares` a key | The item that introduces it, and the others that share it |
 
-Two items are related if either needs the other. A key can be any value that a Map's key can be.
+Two items are related if either needs the other. A key can be any value that a Map's key can be, if
+it can be copied and doesn't borrow. So use Text, and not Str.
 - Introducing a key again starts it afresh, so ids and names can be reused.
-- A mention before a key's first introduction refers to that introduction.
+- A mention before a key's first introduction refers to that introduction, so the key isn't missing.
 - Within an item, uses come before introductions, and shares come after. So `x = x + 1` needs the
   earlier x.
 - A key that's only used ties nothing together. `missing_keys()` lists those.
@@ -69,10 +70,10 @@ To make several files, choose the gaps with `best_gap`, and pass each file's ite
 as the demo does. A Cut's lists serve everything on one side, which is more than one file may need.
 
 Building takes time and memory in proportion to the items and their keys, under a second for a
-million items. After that, `best_gap` looks at each gap in reach and `missing_keys` at each key. The
-other calls take time that grows with the keys and items in their answers, and barely with the list.
-`with_needs` and `cut_at` also step between the related items that they return, but just once from
-one to another, however many keys tie them.
+million items with a key or two each. After that, `best_gap` and `best_cut` look at each gap in
+reach, and `missing_keys` at each key. The other calls take time that grows with the keys and items
+in their answers, and barely with the list. `with_needs` and `cut_at` also step between the related
+items that they return, but just once from one to another, however many keys tie them.
 
 ## What's proved
 relations.stet defines "needs" for the proofs, and they reach from the Keys that you pass to the
@@ -106,7 +107,8 @@ for each call. The build also keeps some checks of the package's own indexes and
 `stet add` counts as unproved guards. They can't fail, since a call is proved to answer.
 
 ## What's only tested
-- That a failure of `keys_of` reaches the caller.
+- Keys of types other than Text and Int.
+- That `keys_of` is called once for each item, in order, and that its failure reaches the caller.
 - The demo.
 - Speed, on six shapes of a million items (test/long_lists.stet), and on items with thousands of
   keys (tests/wide.tests).
