@@ -13,6 +13,7 @@ import ./leads { are_valid, follow, is_closed }
 import ./lives {
   Lives, broken_is_crossed, crossed_is_broken, lives_are_in_order, unprovided_are_missing,
 }
+import ./plans { Planner }
 import ./relations {
   Mention, breaks_nothing, includes, is_broken, is_forced, is_live_first, is_mentioned_first,
   is_missing, key_crosses, mentions_by, needs, stands_alone,
@@ -41,6 +42,21 @@ pub data Cut<K: Key + Copy + Owned> {
   // The later items that the first part needs, in order.
   append_to_first: List<Size>,
 }
+
+// One file of a plan.
+pub data File {
+  // It owns the items whose places are in here.
+  stretch: Span,
+  // Those that it owns and all that they need, in order.
+  items: List<Size>,
+  // The items that it holds but doesn't own, in order.
+  repeats: List<Size>,
+  // The sum of its items' sizes.
+  size: Size,
+}
+
+// Why there's no plan: the items of this place, with all that they need, are over the limit.
+pub data TooLarge { place: Size, items: List<Size> }
 
 // Takes a list's keys an item at a time, so that the list itself needn't be in memory.
 pub type Builder<K: Key + Copy + Owned> { lives: Lives<K> }
@@ -327,6 +343,27 @@ pub fn Ties.best_cut(self, wanted: Size, reach: Size) -> Cut<K>? {
   }
 
   @cut_at(try @best_gap(wanted, reach))
+}
+
+// Divides the list into the fewest files that each stand alone and are within the limit. Of such
+// plans it takes the one whose first cut carries the fewest keys, and of equals the latest, and
+// then likewise for each later cut. `sizes` has a size for each item.
+pub fn Ties.plan_split(self, limit: Size, sizes: [Size]) -> List<File> fails TooLarge {
+  require sizes.size == @size
+
+  owned: List<List<Size>> = List.filled_by(@size, item => [item])
+  planner = Planner { leads: @leads, owned, sizes, limit }
+  if planner.first_misfit() is some(place) {
+    fail TooLarge { place, items: @with_needs(owned[place]) }
+  }
+
+  bounds = planner.bounds(@gaps.counts)
+  List.filled_by(bounds.size - 1, at => {
+    stretch = Span { start: bounds[at], end: bounds[at + 1] }
+    items = @with_needs(owned[stretch.start..stretch.end].flat_map(own => own))
+    repeats = items.filter(item => not (stretch.start <= item < stretch.end))
+    File { stretch, items, repeats, size: items.sum(item => sizes[item]) }
+  })
 }
 
 // The keys that are used, but that no item introduces or shares, in the order of their first uses.

@@ -48,3 +48,9 @@ test "a selection that ends before it starts panics" {
   start = each(1, 2)
   expect panics(() => { _ = found.widen(Span { start, end: 1 }) }) == (start > 1)
 }
+
+test "sizes that don't match the list in number panic" {
+  found = ties(each("", "-", "+x ?x"))
+  count = each(0..4)
+  expect panics(() => { _ = found.plan_split(9, List.filled(count, 1)) }) == (count != found.size)
+}
