@@ -13,6 +13,7 @@ import ./leads { are_valid, follow, is_closed }
 import ./lives {
   Lives, broken_is_crossed, crossed_is_broken, lives_are_in_order, unprovided_are_missing,
 }
+import ./places { items_by_place, places_of }
 import ./plans { Planner }
 import ./relations {
   Mention, breaks_nothing, includes, is_broken, is_forced, is_live_first, is_mentioned_first,
@@ -348,10 +349,17 @@ pub fn Ties.best_cut(self, wanted: Size, reach: Size) -> Cut<K>? {
 // Divides the list into the fewest files that each stand alone and are within the limit. Of such
 // plans it takes the one whose first cut carries the fewest keys, and of equals the latest, and
 // then likewise for each later cut. `sizes` has a size for each item.
-pub fn Ties.plan_split(self, limit: Size, sizes: [Size]) -> List<File> fails TooLarge {
+//
+// The items in `once_only`, and all that need them, are moved and never repeated. Those that are
+// related form a group, and all take the place of its last item. Any other item's place is its own
+// position.
+pub fn Ties.plan_split(self, limit: Size, sizes: [Size], once_only: [Size] = []) -> List<File>
+    fails TooLarge {
   require sizes.size == @size
+  require every item in once_only { item < @size }
 
-  owned: List<List<Size>> = List.filled_by(@size, item => [item])
+  places = places_of(@leads, once_only)
+  owned = items_by_place(places)
   planner = Planner { leads: @leads, owned, sizes, limit }
   if planner.first_misfit() is some(place) {
     fail TooLarge { place, items: @with_needs(owned[place]) }
@@ -361,7 +369,7 @@ pub fn Ties.plan_split(self, limit: Size, sizes: [Size]) -> List<File> fails Too
   List.filled_by(bounds.size - 1, at => {
     stretch = Span { start: bounds[at], end: bounds[at + 1] }
     items = @with_needs(owned[stretch.start..stretch.end].flat_map(own => own))
-    repeats = items.filter(item => not (stretch.start <= item < stretch.end))
+    repeats = items.filter(item => not (stretch.start <= places[item] < stretch.end))
     File { stretch, items, repeats, size: items.sum(item => sizes[item]) }
   })
 }

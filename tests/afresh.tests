@@ -7,12 +7,12 @@ import ./notation { ties }
 fn numbers(start: Size, end: Size) -> List<Size> { List.filled_by(end - start, n => start + n) }
 
 // What the items of a file need when it's read alone, by their numbers in the whole list.
-fn needs_afresh(lines: [Line], file: [Size]) -> List<Need> {
+pub fn needs_afresh(lines: [Line], file: [Size]) -> List<Need> {
   alone = Model.new(file.map(item => lines[item]))
   alone.needs.map(need => Need { ..need, item: file[need.item], needed: file[need.needed] })
 }
 
-fn needs_in_list(model: Model, file: [Size]) -> List<Need> {
+pub fn needs_in_list(model: Model, file: [Size]) -> List<Need> {
   model.needs.filter(need => file.has(need.item))
 }
 

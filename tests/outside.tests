@@ -54,3 +54,10 @@ test "sizes that don't match the list in number panic" {
   count = each(0..4)
   expect panics(() => { _ = found.plan_split(9, List.filled(count, 1)) }) == (count != found.size)
 }
+
+test "a mark past the last item panics, wherever it is among the marks" {
+  found = ties("+x ?x")
+  mark = each(1, 2, far)
+  expect panics(() => { _ = found.plan_split(9, [1, 1], [mark, 0]) }) == (mark > 1)
+  expect panics(() => { _ = found.plan_split(9, [1, 1], [0, mark]) }) == (mark > 1)
+}

@@ -5,15 +5,21 @@ import ./model { Model }
 pub type Outcome = planned(List<File>) | refused(TooLarge)
 
 // What the package answers, in a form that can be compared.
-pub fn outcome<K: Key + Copy + Owned>(ties: Ties<K>, limit: Size, sizes: [Size]) -> Outcome {
-  files = ties.plan_split(limit, sizes) catch refusal { return :refused(refusal) }
+pub fn outcome<K: Key + Copy + Owned>(
+  ties: Ties<K>,
+  limit: Size,
+  sizes: [Size],
+  marks: [Size],
+) -> Outcome {
+  files = ties.plan_split(limit, sizes, marks) catch refusal { return :refused(refusal) }
   :planned(files)
 }
 
-pub fn best_plan(model: Model, limit: Size, sizes: [Size]) -> Outcome {
+pub fn best_plan(model: Model, limit: Size, sizes: [Size], marks: [Size]) -> Outcome {
   count = model.items.size
+  places = places_in(model, marks)
   for place in 0..count {
-    alone = file_for(model, sizes, Span { start: place, end: place + 1 })
+    alone = file_for(model, places, sizes, Span { start: place, end: place + 1 })
     if alone.size > limit { return :refused(TooLarge { place, items: alone.items }) }
   }
 
@@ -22,7 +28,7 @@ pub fn best_plan(model: Model, limit: Size, sizes: [Size]) -> Outcome {
   for start in reverse 0..count {
     var plans = List<List<File>>()
     for end in start + 1..=count {
-      first = file_for(model, sizes, Span { start, end })
+      first = file_for(model, places, sizes, Span { start, end })
       if first.size <= limit { plans.push([first] + best[end]) }
     }
 
@@ -36,8 +42,23 @@ fn rank(model: Model, files: [File]) -> (Int, List<(Int, Int)>) {
   (files.size, files.map(file => (model.crossing(file.stretch.end).size, -file.stretch.end)))
 }
 
-fn file_for(model: Model, sizes: [Size], stretch: Span) -> File {
-  own: List<Size> = List.filled_by(stretch.end - stretch.start, n => stretch.start + n)
+fn places_in(model: Model, marks: [Size]) -> List<Size> {
+  count = model.items.size
+  is_once_only = List.filled_by(count, item => model.with_needs([item]).any(at => marks.has(at)))
+  joins = model.needs.filter(need => is_once_only[need.item] and is_once_only[need.needed])
+  var places: List<Size> = List.filled_by(count, item => item)
+  while joins.first_where(need => places[need.item] != places[need.needed]) is some(need) {
+    later = max(places[need.item], places[need.needed])
+    places[need.item] = later
+    places[need.needed] = later
+  }
+
+  places
+}
+
+fn file_for(model: Model, places: [Size], sizes: [Size], stretch: Span) -> File {
+  all: List<Size> = List.filled_by(places.size, item => item)
+  own = all.filter(item => stretch.start <= places[item] < stretch.end)
   items = model.with_needs(own)
   repeats = items.filter(item => not own.has(item))
   File { stretch, items, repeats, size: items.sum(item => sizes[item]) }

@@ -1,4 +1,5 @@
 import cleancuts { File, Span, TooLarge }
+import ./afresh { needs_afresh, needs_in_list }
 import ./model { Lines, ties_and_model }
 import ./notation { ties }
 import ./plan_model { best_plan, outcome }
@@ -10,9 +11,9 @@ fn file(start: Size, end: Size, items: [Size], repeats: [Size], size: Size) -> F
 }
 
 // Plans a list whose items all have size 1.
-fn plan(list: Str, limit: Size) -> List<File> {
+fn plan(list: Str, limit: Size, marks: [Size] = []) -> List<File> {
   found = ties(list)
-  found.plan_split(limit, List.filled(found.size, 1))
+  found.plan_split(limit, List.filled(found.size, 1), marks)
 }
 
 test "a file may be exactly at the limit, and its repeats count" {
@@ -62,14 +63,80 @@ test "the largest sizes don't overflow" {
   expect ties("- ".repeat(1000)).plan_split(largest, sizes)
     == List.filled_by(1000, item => file(item, item + 1, [item], [], largest))
 
-  expect outcome(ties("=a ".repeat(1000)), largest, sizes)
+  expect outcome(ties("=a ".repeat(1000)), largest, sizes, [])
     == :refused(TooLarge { place: 0, items: List.filled_by(1000, item => item) })
 }
 
-test "a plan is the best of all plans, at every limit" (lines: Lines, picks: [u8; 14]) {
+test "a once-only transaction goes whole to the file in which it ends" {
+  expect plan("=a - - =a", 3, [each(0, 3)])
+    == [file(0, 3, [1, 2], [], 2), file(3, 4, [0, 3], [], 2)]
+}
+
+test "once-only transactions that overlap, or use the same definition, are moved separately" {
+  expect plan("+x =a,?x =b,?x =a =c =b =c", 3, [1, 2, 4])
+    == [file(0, 4, [0, 1, 3], [], 3), file(4, 6, [0, 2, 5], [0], 3), file(6, 7, [4, 6], [], 2)]
+}
+
+test "an item that needs a once-only item, even indirectly, is in its group" {
+  expect plan("+x - ?x,+y - ?y", 3, [0])
+    == [file(0, 4, [1, 3], [], 2), file(4, 5, [0, 2, 4], [], 3)]
+  expect plan("+x - ?x,+y - ?y", 2, [0]) fails TooLarge { place: 4, items: [0, 2, 4] }
+}
+
+test "two once-only items are in one group if a third needs them both" {
+  expect plan("+x ?x,?y - +y -", 2, [0, 3]) fails TooLarge { place: 3, items: [0, 1, 3] }
+}
+
+test "a refusal goes by a group's place, and not by where it starts" {
+  expect ties("=a - =a").plan_split(1, [1, 2, 1], [0]) fails TooLarge { place: 1, items: [1] }
+}
+
+test "marks may be out of order or have repeats" {
+  expect plan("=a =b =a =b", 2, [3, 0, 3]) == [file(0, 3, [0, 2], [], 2), file(3, 4, [1, 3], [], 2)]
+}
+
+type Picks = [u8; 14]
+
+fn sizes_for(count: Size, picks: Picks) -> List<Size> {
+  List.filled_by(count, item => (Int(picks[item]) + 1) % 4)
+}
+
+fn marks_for(count: Size, picks: [u8]) -> List<Size> {
+  if count == 0 { [] } else { picks.first_items(3).map(pick => Int(pick) % count) }
+}
+
+test "a plan is the best of all plans, at every limit" (
+  lines: Lines,
+  picks: Picks,
+  marked: List<u8>,
+) {
   (found, model) = ties_and_model(lines)
-  sizes: List<Size> = List.filled_by(lines.size, item => (Int(picks[item]) + 1) % 4)
+  sizes = sizes_for(lines.size, picks)
+  marks = each([], marks_for(lines.size, marked))
   for limit in 0..=sizes.sum() {
-    expect outcome(found, limit, sizes) == best_plan(model, limit, sizes)
+    expect outcome(found, limit, sizes, marks) == best_plan(model, limit, sizes, marks)
+  }
+}
+
+test "no item is lost or replayed twice, and each file reads as it did in the list" (
+  lines: Lines,
+  picks: Picks,
+  marked: List<u8>,
+) {
+  (found, model) = ties_and_model(lines)
+  sizes = sizes_for(lines.size, picks)
+  marks = marks_for(lines.size, marked)
+  for limit in 0..=sizes.sum() {
+    :planned(files) = outcome(found, limit, sizes, marks) else continue
+    for item in 0..lines.size {
+      holders = files.filter(part => part.items.has(item))
+      expect holders.count(holder => not holder.repeats.has(item)) == 1
+      if model.with_needs([item]).any(needed => marks.has(needed)) { expect holders.size == 1 }
+    }
+
+    for held in files.map(part => part.items) {
+      expect held.sum(item => sizes[item]) <= limit
+      expect needs_afresh(lines, held) == needs_in_list(model, held)
+    }
   }
 }
