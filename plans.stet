@@ -20,9 +20,14 @@ pub data Planner {
 // Finds the earliest place that's over the limit even in a file of its own.
 pub fn Planner.first_misfit(self) -> Size? {
   // Places that fit together fit alone, so what they all need is only added up once for each file.
-  var load = Load.new(@owned.size)
-  for place in 0..@owned.size {
+  var load = Load.new(@owned.size), is_known_to_fit = List.filled(@owned.size, false)
+  for place, own in @owned {
+    // Otherwise a long transaction could be added up again for each of its lines.
+    if own is [only] and is_known_to_fit[only] { continue }
     if @add(edit load, place) { continue }
+
+    // What this place added is only relied on if it now fits alone.
+    for item in load.items { is_known_to_fit[item] = true }
     load.clear()
     if not @add(edit load, place) { return place }
   }

@@ -76,6 +76,18 @@ fn one_transaction() {
   }
 }
 
+// Two unmarked transactions take turns with blank lines. If the last line fitted, the plan would
+// repeat them in a great many files.
+fn late_refusal() {
+  ties = ties_of(item => if item % 2 == 0 { Keys { shares: ["{item % 4}"] } } else { Keys {} })
+  var sizes = ones()
+  sizes[size - 1] = size
+  for limit in [size / 4, size / 2 + 10] {
+    refusal = refused("two unmarked transactions", ties, limit, sizes)
+    check("the last line is named", refusal == TooLarge { place: size - 1, items: [size - 1] })
+  }
+}
+
 fn chain_of_definitions() {
   ties = ties_of(_ => Keys { uses: ["x"], introduces: ["x"] })
   check("one file", planned("a chain", ties, size).size == 1)
@@ -96,6 +108,7 @@ fn large_header() {
 fn main() {
   busy_log()
   one_transaction()
+  late_refusal()
   chain_of_definitions()
   large_header()
 }
