@@ -30,24 +30,33 @@ fn keys_of(line: Str) -> Keys<Text> {
   }
 }
 
-// Cuts about every `target` lines, and gives each file the lines that it needs from elsewhere.
-fn print_files(lines: [Str], ties: Ties<Text>, target: Size) {
-  var start: Size = 0
-  while start < lines.size {
-    // The reach is less than the target, so no file is empty.
-    best = if start + target < lines.size {
-      ties.best_gap(start + target, target / 2)
-    } else {
-      none
-    }
+// A transaction mustn't be replayed twice, but a table's line can go in every file that needs it.
+fn transaction_lines(lines: [Str]) -> List<Size> {
+  var found = List<Size>()
+  for at, line in lines {
+    if line.words().first() is some("begin" | "write" | "commit") { found.push(at) }
+  }
 
-    end = best else lines.size
-    Console.print("\nLines {start}..{end}, which carry in {ties.carried(start)}:")
-    for at in ties.with_needs(List.filled_by(end - start, n => start + n)) {
-      Console.print("  {lines[at]}{if start <= at < end { "" } else { " (repeated)" }}")
-    }
+  found
+}
 
-    start = end
+// Prints the fewest files of at most `limit` bytes, or says why there are none.
+fn print_files(lines: [Str], ties: Ties<Text>, limit: Size) {
+  sizes: List<Size> = lines.map(line => line.size + 1)
+  files = ties.plan_split(limit, sizes, once_only: transaction_lines(lines)) catch too_large {
+    Console.print("\nThese lines have to be in one file, and don't fit in {limit} bytes:")
+    for at in too_large.items { Console.print("  {lines[at]}") }
+    return
+  }
+
+  for file in files {
+    Console.print(
+      "\nThe file for lines {file.stretch.start}..{file.stretch.end} has {file.size} bytes:"
+    )
+    repeats = Set.of(file.repeats)
+    for at in file.items {
+      Console.print("  {lines[at]}{if repeats.has(at) { " (repeated)" } else { "" }}")
+    }
   }
 }
 
@@ -59,5 +68,6 @@ fn main() {
 
   widened = ties.widen(Span { start: 5, end: 7 })
   Console.print("Lines 5..7 widen to {widened.start}..{widened.end}")
-  print_files(lines, ties, target: 5)
+  print_files(lines, ties, limit: 75)
+  print_files(lines, ties, limit: 45)
 }
