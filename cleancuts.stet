@@ -13,7 +13,7 @@ import ./leads { are_valid, follow, is_closed }
 import ./lives {
   Lives, broken_is_crossed, crossed_is_broken, lives_are_in_order, unprovided_are_missing,
 }
-import ./places { items_by_place, places_of }
+import ./places { places_of }
 import ./plans { Planner }
 import ./relations {
   Mention, breaks_nothing, includes, is_broken, is_forced, is_live_first, is_mentioned_first,
@@ -359,16 +359,15 @@ pub fn Ties.plan_split(self, limit: Size, sizes: [Size], once_only: [Size] = [])
   require every item in once_only { item < @size }
 
   places = places_of(@leads, once_only)
-  owned = items_by_place(places)
-  planner = Planner { leads: @leads, owned, sizes, limit }
+  planner = Planner.new(@leads, places, sizes, limit)
   if planner.first_misfit() is some(place) {
-    fail TooLarge { place, items: @with_needs(owned[place]) }
+    fail TooLarge { place, items: @with_needs(planner.own_items(place, place + 1)) }
   }
 
   bounds = planner.bounds(@gaps.counts)
   List.filled_by(bounds.size - 1, at => {
     stretch = Span { start: bounds[at], end: bounds[at + 1] }
-    items = @with_needs(owned[stretch.start..stretch.end].flat_map(own => own))
+    items = @with_needs(planner.own_items(stretch.start, stretch.end))
     repeats = items.filter(item => not (stretch.start <= places[item] < stretch.end))
     File { stretch, items, repeats, size: items.sum(item => sizes[item]) }
   })

@@ -1,5 +1,9 @@
 // Keeps the size of a file as items are added to it, each with all that it leads to.
 
+import ./leads { are_valid, is_closed }
+import ./relations { includes }
+import ./splits { size_of }
+
 pub type Load {
   // They're in the order in which they were found.
   pub readonly items: List<Size>,
@@ -8,30 +12,94 @@ pub type Load {
   // An Int would overflow at 128 items of the largest size.
   pub readonly size: i128,
 }
+  claim @items.all_distinct(item => item) and every item in @items { item < @is_held.size }
+  claim every item, is_held in @is_held { is_held == @items.has(item) }
+  claim 0 <= @size <= @items.size * (1 << 56)
+
+pub spec fn Load.item_count(self) -> Int { @is_held.size }
+
+// Whether it has all that its items lead to, and its size is theirs.
+pub spec fn Load.is_complete(self, leads: [List<Size>], sizes: [Size]) -> Bool {
+  @item_count() == leads.size and is_closed(leads, @items) and @size == size_of(sizes, @items)
+}
 
 pub fn Load.new(item_count: Size) -> Load {
+  claim result.item_count() == item_count and result.items.is_empty() and result.size == 0
+
   Load { items: [], is_held: List.filled(item_count, false), size: 0 }
 }
 
 // It takes time in proportion to what's held, and not to the whole list.
 pub fn Load.clear(edit self) {
-  for item in @items { @is_held[item] = false }
+  claim @item_count() == (old self).item_count() and @items.is_empty() and @size == 0
+
+  for at, item in @items {
+    invariant every other, is_held in @is_held { not is_held or @items[at..].has(other) }
+
+    @is_held[item] = false
+  }
+
   @items.clear()
   @size = 0
 }
 
 // Adds these items and all that they lead to. It never looks past an item that's already held.
 pub fn Load.add(edit self, added: [Size], leads: [List<Size>], sizes: [Size]) {
+  proved require are_valid(leads) and sizes.size == leads.size and @is_complete(leads, sizes)
+  proved require every item in added { item < leads.size }
+  claim never panics
+  claim terminates
+  claim @is_complete(leads, sizes) and includes(@items, old @items) and includes(@items, added)
+  claim adds_only_needs(leads, old @items, added, @items)
+
   var next = @items.size
   @hold(added, sizes)
+  proof pigeonhole_in_range(@items, item => item, 0, leads.size)
   while next < @items.size {
+    decreases leads.size - next
+    invariant next <= @items.size <= leads.size and @item_count() == leads.size
+    invariant @size == size_of(sizes, @items)
+    invariant includes(@items, old @items) and includes(@items, added)
+    invariant every at in 0..next { includes(@items, leads[@items[at]]) }
+    invariant adds_only_needs(leads, old @items, added, @items)
+
     @hold(leads[@items[next]], sizes)
     next += 1
+    proof pigeonhole_in_range(@items, item => item, 0, leads.size)
+  }
+}
+
+// Whether every closed set that has `before` and `added` has all of `after`.
+pub spec fn adds_only_needs(
+  leads: [List<Size>],
+  before: [Size],
+  added: [Size],
+  after: [Size],
+) -> Bool {
+  every other: List<Size> {
+    if includes(other, before) and includes(other, added) and is_closed(leads, other) {
+      includes(other, after)
+    }
   }
 }
 
 fn Load.hold(edit self, added: [Size], sizes: [Size]) {
-  for item in added {
+  proved require sizes.size == @item_count() and @size == size_of(sizes, @items)
+  proved require every item in added { item < sizes.size }
+  claim never panics
+  claim sizes.size == @item_count() and @size == size_of(sizes, @items)
+  claim (old @items).is_prefix_of(@items)
+  claim every item: Size {
+    @items.has(item) == ((old @items).has(item) or added.has(item))
+  }
+
+  for at, item in added {
+    invariant sizes.size == @item_count() and @size == size_of(sizes, @items)
+    invariant (old @items).is_prefix_of(@items)
+    invariant every each: Size {
+      @items.has(each) == ((old @items).has(each) or added[..at].has(each))
+    }
+
     if @is_held[item] { continue }
     @is_held[item] = true
     @items.push(item)

@@ -7,42 +7,136 @@
 // No stretch that's tried overlaps more than a few files of the plan, so the work is in proportion
 // to the files.
 
-import ./loads { Load }
+part proofs/plans
 
-pub data Planner {
-  leads: [List<Size>],
+import ./leads { are_valid, is_closed }
+import ./loads { Load }
+import ./relations { includes }
+import ./splits { covers, is_as_good, is_no_worse, size_of }
+
+pub type Planner {
+  pub readonly leads: [List<Size>],
+  pub readonly places: [Size],
   // The items that each place has.
-  owned: [List<Size>],
-  sizes: [Size],
-  limit: Size,
+  owned: List<List<Size>>,
+  pub readonly sizes: [Size],
+  pub readonly limit: Size,
+}
+  claim are_valid(@leads) and @leads.size == @places.size == @owned.size == @sizes.size
+  claim are_grouped(@owned, @places)
+
+pub fn Planner.new(leads: [List<Size>], places: [Size], sizes: [Size], limit: Size) -> Planner {
+  proved require are_valid(leads) and leads.size == places.size == sizes.size
+  proved require every place in places { place < places.size }
+  claim never panics
+  claim result.leads == leads and result.places == places
+  claim result.sizes == sizes and result.limit == limit
+
+  var owned = List.filled(places.size, List<Size>())
+  for item, place in places {
+    invariant owned.size == places.size and are_grouped(owned, places[..item])
+
+    owned[place].push(item)
+  }
+
+  Planner { leads, places, owned, sizes, limit }
+}
+
+// The items whose places are in `start..end`.
+pub fn Planner.own_items(self, start: Size, end: Size) -> List<Size> {
+  proved require start <= end <= @places.size
+  claim never panics
+  claim covers(@places, result, start, end)
+  claim every item in result { item < @places.size and start <= @places[item] < end }
+
+  var items = List<Size>()
+  for place in start..end {
+    invariant covers(@places, items, start, place)
+    invariant every item in items { item < @places.size and start <= @places[item] < place }
+
+    items.extend(@owned[place])
+  }
+
+  items
 }
 
 // Finds the earliest place that's over the limit even in a file of its own.
 pub fn Planner.first_misfit(self) -> Size? {
+  claim never panics
+  claim terminates
+  claim if result is some(place) { place < @places.size and not @fits(place, place + 1) }
+  claim @all_fit_before(result else @places.size)
+
   // Places that fit together fit alone, so what they all need is only added up once for each file.
   var load = Load.new(@owned.size), is_known_to_fit = List.filled(@owned.size, false)
   for place, own in @owned {
+    invariant @all_fit_before(place)
+    invariant load.is_complete(@leads, @sizes) and load.size <= @limit
+    invariant is_known_to_fit.size == @owned.size
+    invariant every item, is_known in is_known_to_fit { not is_known or @item_fits(item) }
+
     // Otherwise a long transaction could be added up again for each of its lines.
-    if own is [only] and is_known_to_fit[only] { continue }
-    if @add(edit load, place) { continue }
+    if own is [only] and is_known_to_fit[only] {
+      proof lone_item_fits(self, place, only)
+      continue
+    }
+
+    spec before = load.items
+    if @add(edit load, place) {
+      prove @can_be_file(load.items, place, place + 1)
+      continue
+    }
 
     // What this place added is only relied on if it now fits alone.
-    for item in load.items { is_known_to_fit[item] = true }
+    spec both = load.items
+    spec known = is_known_to_fit
+    for item in load.items {
+      invariant is_known_to_fit.size == @owned.size
+      invariant every other, is_known in is_known_to_fit {
+        not is_known or known[other] or both.has(other)
+      }
+
+      is_known_to_fit[item] = true
+    }
+
     load.clear()
-    if not @add(edit load, place) { return place }
+    is_within = @add(edit load, place)
+    proof load_decides(self, load, place, place + 1)
+    if not is_within { return place }
+    proof both_fit(self, before, load.items, place, both)
   }
 
   none
 }
 
 // Returns the gaps at which the files start and end, from 0 to the list's size. `counts` says how
-// many keys each gap carries. Every place has to fit.
+// many keys each gap carries.
 pub fn Planner.bounds(self, counts: [Int]) -> List<Size> {
+  proved require counts.size == @places.size + 1 and @all_fit_before(@places.size)
+  claim never panics
+  claim terminates
+  claim @is_plan(result)
+  claim every other: List<Size> {
+    if @is_plan(other) { is_no_worse(counts, result, other) }
+  }
+
   var load = Load.new(@owned.size), bounds: List<Size> = [0]
   earliest = @earliest_bounds(edit load)
   for at in 1..earliest.size {
+    invariant load.item_count() == @places.size
+    invariant bounds.size == at and @is_on_course(counts, earliest, bounds)
+
     latest = @latest_end(edit load, bounds[at - 1])
-    bounds.push(best_between(counts, earliest[at], latest))
+    proof has_choice(self, counts, earliest, bounds, latest)
+    end = best_between(counts, earliest[at], latest)
+    proof stays_on_course(self, counts, earliest, bounds, latest, end)
+    bounds.push(end)
+  }
+
+  prove every other: List<Size> {
+    if @is_plan(other) { is_no_worse(counts, bounds, other) }
+  } by {
+    course_is_best(self, counts, earliest, bounds, other)
   }
 
   bounds
@@ -50,8 +144,18 @@ pub fn Planner.bounds(self, counts: [Int]) -> List<Size> {
 
 // The bounds of the plan that fills each file from the back.
 fn Planner.earliest_bounds(self, edit load: Load) -> List<Size> {
+  proved require load.item_count() == @places.size and @all_fit_before(@places.size)
+  claim never panics
+  claim terminates
+  claim load.item_count() == @places.size and @are_earliest(result)
+
   var start = @owned.size, bounds: List<Size> = [start]
   while start > 0 {
+    decreases start
+    invariant load.item_count() == @places.size and start <= @places.size
+    invariant bounds.size > 0 and bounds[0] == @places.size and bounds[bounds.size - 1] == start
+    invariant every at in 1..bounds.size { @is_earliest_start(bounds[at], bounds[at - 1]) }
+
     start = @earliest_start(edit load, start)
     bounds.push(start)
   }
@@ -61,31 +165,92 @@ fn Planner.earliest_bounds(self, edit load: Load) -> List<Size> {
 }
 
 fn Planner.earliest_start(self, edit load: Load, end: Size) -> Size {
+  proved require load.item_count() == @places.size and @all_fit_before(@places.size)
+  proved require 0 < end <= @places.size
+  claim never panics
+  claim terminates
+  claim load.item_count() == @places.size and @is_earliest_start(result, end)
+
   load.clear()
-  var start = end
-  while start > 0 and @add(edit load, start - 1) { start -= 1 }
-  start
+  proof load_decides(self, load, end, end)
+  for place in reverse 0..end {
+    invariant @is_load_for(load, place, end) and @fits(place, end)
+
+    is_within = @add(edit load, place)
+    proof load_decides(self, load, place, end)
+    if not is_within { return place + 1 }
+  }
+
+  0
 }
 
 fn Planner.latest_end(self, edit load: Load, start: Size) -> Size {
+  proved require load.item_count() == @places.size and start <= @places.size
+  claim never panics
+  claim terminates
+  claim load.item_count() == @places.size and @is_latest_end(start, result)
+
   load.clear()
-  var end = start
-  while end < @owned.size and @add(edit load, end) { end += 1 }
-  end
+  proof load_decides(self, load, start, start)
+  for place in start..@owned.size {
+    invariant @is_load_for(load, start, place) and @fits(start, place)
+
+    is_within = @add(edit load, place)
+    proof load_decides(self, load, start, place + 1)
+    if not is_within { return place }
+  }
+
+  @owned.size
 }
 
 // Adds a place's items to a file, and returns whether it's still within the limit.
 fn Planner.add(self, edit load: Load, place: Size) -> Bool {
+  proved require load.is_complete(@leads, @sizes) and place < @places.size
+  claim never panics
+  claim terminates
+  claim result == (load.size <= @limit) and load.is_complete(@leads, @sizes)
+  claim includes(load.items, old load.items) and covers(@places, load.items, place, place + 1)
+  claim @adds_only_needs(old load.items, place, load.items)
+
   load.add(@owned[place], @leads, @sizes)
   load.size <= @limit
 }
 
 // The gap that carries the fewest keys, and of equals the latest.
 fn best_between(counts: [Int], earliest: Size, latest: Size) -> Size {
+  proved require earliest <= latest < counts.size
+  claim never panics
+  claim earliest <= result <= latest
+  claim every gap in earliest..latest + 1 { is_as_good(counts, result, gap) }
+
   var best = earliest
   for gap in earliest..latest + 1 {
     if counts[gap] <= counts[best] { best = gap }
   }
 
   best
+}
+
+// The claims above are written in terms of these definitions.
+
+// Whether a file could be made for this stretch.
+pub spec fn Planner.fits(self, start: Int, end: Int) -> Bool {
+  any file: List<Size> { @can_be_file(file, start, end) }
+}
+
+pub spec fn Planner.can_be_file(self, file: [Size], start: Int, end: Int) -> Bool {
+  covers(@places, file, start, end) and is_closed(@leads, file) and size_of(@sizes, file) <= @limit
+}
+
+pub spec fn Planner.all_fit_before(self, end: Int) -> Bool {
+  every place in 0..end { @fits(place, place + 1) }
+}
+
+pub spec fn Planner.is_plan(self, bounds: [Size]) -> Bool {
+  bounds.size > 0
+    and bounds[0] == 0
+    and bounds[bounds.size - 1] == @places.size
+    and every at in 1..bounds.size {
+      bounds[at - 1] < bounds[at] <= @places.size and @fits(bounds[at - 1], bounds[at])
+    }
 }

@@ -1,0 +1,231 @@
+// The definitions and lemmas behind the claims in plans.stet.
+
+part of plans
+
+spec fn are_grouped(owned: [List<Size>], places: [Size]) -> Bool {
+  (every item, place in places { place < owned.size and owned[place].has(item) })
+    and every place, own in owned {
+      every item in own { item < places.size and places[item] == place }
+    }
+}
+
+// Whether every closed set that has `before` and this place's items has all of `after`.
+spec fn Planner.adds_only_needs(self, before: [Size], place: Int, after: [Size]) -> Bool {
+  every other: List<Size> {
+    if includes(other, before)
+        and covers(@places, other, place, place + 1)
+        and is_closed(@leads, other) {
+      includes(other, after)
+    }
+  }
+}
+
+// Whether a load is the smallest file for this stretch.
+spec fn Planner.is_load_for(self, load: Load, start: Int, end: Int) -> Bool {
+  load.is_complete(@leads, @sizes)
+    and covers(@places, load.items, start, end)
+    and every other: List<Size> {
+      if covers(@places, other, start, end) and is_closed(@leads, other) {
+        includes(other, load.items)
+      }
+    }
+}
+
+pub proof fn part_is_no_larger(sizes: [Size], part: [Size], whole: [Size]) {
+  require part.all_distinct(item => item), includes(whole, part)
+  decreases part.size
+  claim size_of(sizes, part) <= size_of(sizes, whole)
+
+  if part.last() is some(last) and whole.find(last) is some(at) {
+    part_is_no_larger(sizes, part[..part.size - 1], whole.without(at))
+  }
+}
+
+proof fn load_decides(planner: Planner, load: Load, start: Int, end: Int) {
+  require planner.is_load_for(load, start, end)
+  claim planner.fits(start, end) == (load.size <= planner.limit)
+
+  prove if load.size <= planner.limit { planner.can_be_file(load.items, start, end) }
+  prove every file: List<Size> {
+    if planner.can_be_file(file, start, end) { load.size <= planner.limit }
+  } by {
+    part_is_no_larger(planner.sizes, load.items, file)
+  }
+}
+
+// Whether some file within the limit has this item and all that it leads to.
+spec fn Planner.item_fits(self, item: Size) -> Bool {
+  any file: List<Size> { file.has(item) and @can_be_file(file, 0, 0) }
+}
+
+proof fn lone_item_fits(planner: Planner, place: Size, item: Size) {
+  require place < planner.owned.size, planner.owned[place] == [item], planner.item_fits(item)
+  claim planner.fits(place, place + 1)
+
+  prove every file: List<Size> {
+    if file.has(item) and planner.can_be_file(file, 0, 0) {
+      planner.can_be_file(file, place, place + 1)
+    }
+  }
+}
+
+// A load that went over the limit is made of two that didn't.
+proof fn both_fit(
+  planner: Planner,
+  before: List<Size>,
+  alone: List<Size>,
+  place: Size,
+  both: List<Size>,
+) {
+  require planner.can_be_file(before, 0, 0), planner.can_be_file(alone, place, place + 1)
+  require is_closed(planner.leads, both),
+    includes(both, before),
+    covers(planner.places, both, place, place + 1)
+  require planner.adds_only_needs(before, place, both)
+  claim every item in both { planner.item_fits(item) }
+
+  prove planner.can_be_file(alone, 0, 0)
+
+  either = both.filter(item => before.has(item) or alone.has(item))
+  prove is_closed(planner.leads, either)
+  prove includes(either, before) and covers(planner.places, either, place, place + 1)
+  prove includes(either, both)
+}
+
+spec fn Planner.is_earliest_start(self, start: Int, end: Int) -> Bool {
+  0 <= start < end <= @places.size
+    and @fits(start, end)
+    and (start == 0 or not @fits(start - 1, end))
+}
+
+spec fn Planner.is_latest_end(self, start: Int, end: Int) -> Bool {
+  start <= end <= @places.size
+    and @fits(start, end)
+    and (end == @places.size or not @fits(start, end + 1))
+}
+
+spec fn Planner.are_earliest(self, bounds: [Size]) -> Bool {
+  bounds.size > 0
+    and bounds[0] == 0
+    and bounds[bounds.size - 1] == @places.size
+    and every at in 1..bounds.size { @is_earliest_start(bounds[at - 1], bounds[at]) }
+}
+
+pub proof fn shorter_fits(planner: Planner, start: Int, end: Int, from: Int, to: Int) {
+  claim if planner.fits(start, end) and start <= from and to <= end { planner.fits(from, to) }
+
+  prove every file: List<Size> {
+    if planner.can_be_file(file, start, end) and start <= from and to <= end {
+      planner.can_be_file(file, from, to)
+    }
+  }
+}
+
+// Whether the bounds so far leave the rest able to fit in the fewest files, and each was the best
+// of those that did.
+spec fn Planner.is_on_course(self, counts: [Int], earliest: [Size], bounds: [Size]) -> Bool {
+  0 < bounds.size <= earliest.size
+    and bounds[0] == 0
+    and (every at, gap in bounds { earliest[at] <= gap <= @places.size })
+    and (bounds.size == earliest.size or bounds[bounds.size - 1] < earliest[bounds.size])
+    and every at in 1..bounds.size {
+      @is_best_end(counts, bounds[at - 1], earliest[at], bounds[at])
+    }
+}
+
+spec fn Planner.is_best_end(self, counts: [Int], start: Int, earliest: Int, end: Int) -> Bool {
+  start < end and @fits(start, end) and every gap in earliest..@places.size + 1 {
+    if @fits(start, gap) { is_as_good(counts, end, gap) }
+  }
+}
+
+proof fn has_choice(
+  planner: Planner,
+  counts: [Int],
+  earliest: [Size],
+  bounds: [Size],
+  latest: Size,
+) {
+  require planner.are_earliest(earliest), planner.is_on_course(counts, earliest, bounds)
+  require bounds.size < earliest.size, planner.is_latest_end(bounds[bounds.size - 1], latest)
+  claim earliest[bounds.size] <= latest
+
+  at = bounds.size
+  prove planner.is_earliest_start(earliest[at - 1], earliest[at])
+  shorter_fits(planner, earliest[at - 1], earliest[at], bounds[at - 1], latest + 1)
+}
+
+proof fn stays_on_course(
+  planner: Planner,
+  counts: [Int],
+  earliest: [Size],
+  bounds: [Size],
+  latest: Size,
+  end: Size,
+) {
+  require planner.are_earliest(earliest), planner.is_on_course(counts, earliest, bounds)
+  require bounds.size < earliest.size, planner.is_latest_end(bounds[bounds.size - 1], latest)
+  require earliest[bounds.size] <= end <= latest
+  require every gap in earliest[bounds.size]..latest + 1 { is_as_good(counts, end, gap) }
+  claim planner.is_on_course(counts, earliest, bounds + [end])
+
+  at = bounds.size
+  start = bounds[at - 1]
+  shorter_fits(planner, start, latest, start, end)
+  prove every gap in latest + 1..planner.places.size + 1 { not planner.fits(start, gap) } by {
+    shorter_fits(planner, start, gap, start, latest + 1)
+  }
+
+  prove planner.is_best_end(counts, start, earliest[at], end)
+
+  // If this file could reach the next one's earliest end, that one could have started earlier.
+  if at + 1 < earliest.size {
+    prove planner.is_earliest_start(earliest[at], earliest[at + 1])
+    shorter_fits(planner, start, end, earliest[at] - 1, earliest[at + 1])
+    prove end < earliest[at + 1]
+  }
+}
+
+// No plan's last `count` files start before those of the plan that's filled from the back.
+proof fn none_is_earlier(planner: Planner, earliest: [Size], other: [Size], count: Int) {
+  require planner.are_earliest(earliest), planner.is_plan(other)
+  require 0 <= count < earliest.size, count < other.size
+  decreases count
+  claim earliest[earliest.size - 1 - count] <= other[other.size - 1 - count]
+
+  if count > 0 {
+    none_is_earlier(planner, earliest, other, count - 1)
+    ours = earliest.size - count
+    theirs = other.size - count
+    prove planner.is_earliest_start(earliest[ours - 1], earliest[ours])
+    prove planner.fits(other[theirs - 1], other[theirs])
+    shorter_fits(planner, other[theirs - 1], other[theirs], earliest[ours - 1] - 1, earliest[ours])
+  }
+}
+
+proof fn course_is_best(
+  planner: Planner,
+  counts: [Int],
+  earliest: [Size],
+  bounds: [Size],
+  other: [Size],
+) {
+  require planner.are_earliest(earliest), planner.is_on_course(counts, earliest, bounds)
+  require bounds.size == earliest.size, planner.is_plan(other)
+  claim is_no_worse(counts, bounds, other)
+
+  if other.size < earliest.size {
+    none_is_earlier(planner, earliest, other, other.size - 1)
+    prove planner.is_earliest_start(
+      earliest[earliest.size - other.size - 1],
+      earliest[earliest.size - other.size],
+    )
+  } else if other.size == earliest.size {
+    prove every at in 1..bounds.size {
+      if bounds[at - 1] == other[at - 1] { is_as_good(counts, bounds[at], other[at]) }
+    } by {
+      none_is_earlier(planner, earliest, other, other.size - 1 - at)
+      prove planner.is_best_end(counts, bounds[at - 1], earliest[at], bounds[at])
+    }
+  }
+}
