@@ -6,19 +6,20 @@
 
 pub module
 
-part proofs/cleancuts
+part proofs/cleancuts, proofs/splits
 
 import ./gaps { Gaps, is_rising }
 import ./leads { are_valid, follow, is_closed }
 import ./lives {
   Lives, broken_is_crossed, crossed_is_broken, lives_are_in_order, unprovided_are_missing,
 }
-import ./places { places_of }
+import ./places { all_but, are_partners, is_joined, last_of_groups, leads_to_mark, partners_of }
 import ./plans { Planner }
 import ./relations {
   Mention, breaks_nothing, includes, is_broken, is_forced, is_live_first, is_mentioned_first,
   is_missing, key_crosses, mentions_by, needs, stands_alone,
 }
+import ./splits { are_grouped, are_places, is_once_only, splits_no_group }
 
 // The keys that one item mentions. An item needs every item that introduces or shares one of its
 // keys, and two items are related if either needs the other.
@@ -358,7 +359,7 @@ pub fn Ties.plan_split(self, limit: Size, sizes: [Size], once_only: [Size] = [])
   require sizes.size == @size
   require every item in once_only { item < @size }
 
-  places = places_of(@leads, once_only)
+  places = @places(once_only)
   planner = Planner.new(@leads, places, sizes, limit)
   if planner.first_misfit() is some(place) {
     fail TooLarge { place, items: @with_needs(planner.own_items(place, place + 1)) }
@@ -371,6 +372,18 @@ pub fn Ties.plan_split(self, limit: Size, sizes: [Size], once_only: [Size] = [])
     repeats = items.filter(item => not (stretch.start <= places[item] < stretch.end))
     File { stretch, items, repeats, size: items.sum(item => sizes[item]) }
   })
+}
+
+// Each item's place: the last item of its group if it's once-only, or else itself.
+internal fn Ties.places(self, marks: [Size]) -> List<Size> {
+  proved require every mark in marks { mark < @size }
+  claim never panics
+  claim terminates
+  claim result.size == @size and are_places(@mentions(), marks, result)
+
+  partners = partners_of(@leads, marks)
+  proof partners_make_groups(self, marks, partners)
+  last_of_groups(partners)
 }
 
 // The keys that are used, but that no item introduces or shares, in the order of their first uses.

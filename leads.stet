@@ -20,7 +20,7 @@ pub spec fn is_closed(leads: [List<Size>], items: [Size]) -> Bool {
 }
 
 // Whether following the leads from `items` comes to this one.
-spec fn is_reached(leads: [List<Size>], items: [Size], item: Size) -> Bool {
+pub spec fn is_reached(leads: [List<Size>], items: [Size], item: Size) -> Bool {
   every other: List<Size> {
     if includes(other, items) and is_closed(leads, other) { other.has(item) }
   }

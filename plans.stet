@@ -23,7 +23,7 @@ pub type Planner {
   pub readonly limit: Size,
 }
   claim are_valid(@leads) and @leads.size == @places.size == @owned.size == @sizes.size
-  claim are_grouped(@owned, @places)
+  claim are_by_place(@owned, @places)
 
 pub fn Planner.new(leads: [List<Size>], places: [Size], sizes: [Size], limit: Size) -> Planner {
   proved require are_valid(leads) and leads.size == places.size == sizes.size
@@ -34,7 +34,7 @@ pub fn Planner.new(leads: [List<Size>], places: [Size], sizes: [Size], limit: Si
 
   var owned = List.filled(places.size, List<Size>())
   for item, place in places {
-    invariant owned.size == places.size and are_grouped(owned, places[..item])
+    invariant owned.size == places.size and are_by_place(owned, places[..item])
 
     owned[place].push(item)
   }

@@ -1,6 +1,61 @@
 // What a plan has to be. Like those in relations.stet, these terms are never compiled, and share
 // nothing with the code that they judge.
 
+import ./relations { Mention, needs, stands_alone }
+
+// Whether an item is marked or needs one that is, so that nothing stands alone with it but no mark.
+pub spec fn is_once_only<K: Key + Copy + Owned>(
+  mentions: [Mention<K>],
+  marks: [Size],
+  item: Size,
+) -> Bool {
+  every other: List<Size> {
+    if other.has(item) and stands_alone(mentions, other) {
+      any mark in marks { other.has(mark) }
+    }
+  }
+}
+
+// Whether these items include both or neither of any two once-only items that are related.
+pub spec fn splits_no_group<K: Key + Copy + Owned>(
+  mentions: [Mention<K>],
+  marks: [Size],
+  items: [Size],
+) -> Bool {
+  every at in 0..mentions.size {
+    every needed in 0..mentions.size {
+      if needs(mentions, at, needed) and is_once_only(mentions, marks, mentions[needed].item) {
+        items.has(mentions[at].item) == items.has(mentions[needed].item)
+      }
+    }
+  }
+}
+
+// Whether two items are in one group. An item that isn't once-only is in one by itself.
+pub spec fn are_grouped<K: Key + Copy + Owned>(
+  mentions: [Mention<K>],
+  marks: [Size],
+  item: Size,
+  other: Size,
+) -> Bool {
+  every items: List<Size> {
+    if items.has(item) and splits_no_group(mentions, marks, items) { items.has(other) }
+  }
+}
+
+// Whether each item's place is the last of its group.
+pub spec fn are_places<K: Key + Copy + Owned>(
+  mentions: [Mention<K>],
+  marks: [Size],
+  places: [Size],
+) -> Bool {
+  every item, place in places {
+    place < places.size
+      and are_grouped(mentions, marks, place, item)
+      and every later in place + 1..places.size { not are_grouped(mentions, marks, later, item) }
+  }
+}
+
 pub spec fn size_of(sizes: [Size], items: [Size]) -> Int {
   items.sum(item => sizes.get(item) else 0)
 }

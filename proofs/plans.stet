@@ -2,7 +2,7 @@
 
 part of plans
 
-spec fn are_grouped(owned: [List<Size>], places: [Size]) -> Bool {
+spec fn are_by_place(owned: [List<Size>], places: [Size]) -> Bool {
   (every item, place in places { place < owned.size and owned[place].has(item) })
     and every place, own in owned {
       every item in own { item < places.size and places[item] == place }

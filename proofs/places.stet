@@ -1,0 +1,67 @@
+// The definitions and lemmas behind the claims in places.stet.
+
+part of places
+
+spec fn are_reversed(leads: [List<Size>], followers: [List<Size>]) -> Bool {
+  followers.size == leads.size and every target, sources in followers {
+    every item: Size {
+      sources.has(item) == (item < leads.size and leads[item].has(target))
+    }
+  }
+}
+
+// The first `count` items, less these.
+pub spec fn all_but(count: Size, items: [Size]) -> [Size] {
+  decreases count
+  claim result.size <= count
+  claim every item: Size { result.has(item) == (item < count and not items.has(item)) }
+
+  if count == 0 { return [] }
+  earlier = all_but(count - 1, items)
+  if items.has(count - 1) { earlier } else { earlier + [count - 1] }
+}
+
+// A set is closed in one direction exactly when the rest of the list is closed in the other.
+proof fn followers_lead_to_marks(
+  leads: [List<Size>],
+  followers: [List<Size>],
+  marks: [Size],
+  found: [Size],
+  item: Size,
+) {
+  require leads.size <= 1 << 48, are_valid(leads), are_reversed(leads, followers), item < leads.size
+  require every mark in marks { mark < leads.size }
+  require includes(found, marks), is_closed(followers, found)
+  require every each in found { is_reached(followers, marks, each) }
+  claim found.has(item) == leads_to_mark(leads, marks, item)
+
+  if found.has(item) {
+    prove every other: List<Size> {
+      if other.has(item) and is_closed(leads, other) {
+        any mark in marks { other.has(mark) }
+      }
+    } by {
+      prove is_closed(followers, all_but(leads.size, other))
+      prove not includes(all_but(leads.size, other), marks)
+    }
+  } else {
+    prove is_closed(leads, all_but(leads.size, found))
+  }
+}
+
+// An item that's joined to nothing, or whose group is done, is no other item's last.
+proof fn skipping_is_safe(partners: [List<Size>], lasts: [Size], last: Size) {
+  require last < lasts.size, lasts.size == partners.size, are_lasts(partners, lasts, last + 1)
+  require lasts[last] != last or partners[last].is_empty()
+  claim are_lasts(partners, lasts, last)
+
+  prove every item in 0..lasts.size {
+    if is_joined(partners, last, item) { last <= lasts[item] }
+  } by {
+    if lasts[last] == last {
+      prove is_closed(partners, [last])
+    } else {
+      prove is_joined(partners, lasts[last], item)
+    }
+  }
+}

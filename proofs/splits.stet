@@ -1,0 +1,82 @@
+// The lemmas behind the claims of `plan_split`. They restate in terms of mentions what places.stet
+// and plans.stet claim in terms of leads.
+
+part of cleancuts
+
+// The items that are in a set, or else aren't once-only.
+spec fn Ties.padded(self, marks: [Size], items: [Size], end: Size) -> [Size] {
+  decreases end
+  claim result.size <= end
+  claim every item: Size {
+    result.has(item)
+      == (item < end and (items.has(item) or not is_once_only(@mentions(), marks, item)))
+  }
+
+  if end == 0 { return [] }
+  earlier = @padded(marks, items, end - 1)
+  is_kept = items.has(end - 1) or not is_once_only(@mentions(), marks, end - 1)
+  if is_kept { earlier + [end - 1] } else { earlier }
+}
+
+proof fn once_only_spreads<K: Key + Copy + Owned>(mentions: [Mention<K>], marks: [Size]) {
+  claim every at in 0..mentions.size {
+    every needed in 0..mentions.size {
+      if needs(mentions, at, needed) and is_once_only(mentions, marks, mentions[needed].item) {
+        is_once_only(mentions, marks, mentions[at].item)
+      }
+    }
+  }
+}
+
+proof fn once_only_leads_to_mark<K: Key + Copy + Owned>(ties: Ties<K>, marks: [Size]) {
+  claim every item: Size {
+    leads_to_mark(ties.leads, marks, item) == is_once_only(ties.mentions(), marks, item)
+  }
+}
+
+// Both say that the set and the rest of the list each stand alone, given the items that may repeat.
+proof fn closed_splits_no_group<K: Key + Copy + Owned>(
+  ties: Ties<K>,
+  marks: [Size],
+  partners: [List<Size>],
+  items: [Size],
+) {
+  require are_valid(partners), are_partners(ties.leads, marks, partners)
+  claim is_closed(partners, items) == splits_no_group(ties.mentions(), marks, items)
+
+  mentions = ties.mentions()
+  inside = ties.padded(marks, items, ties.size)
+  outside = ties.padded(marks, all_but(ties.size, items), ties.size)
+  once_only_leads_to_mark(ties, marks)
+  once_only_spreads(mentions, marks)
+  prove every mention in mentions { mention.item < ties.size }
+  prove every item, targets in ties.leads {
+    every target in targets {
+      if leads_to_mark(ties.leads, marks, target) { leads_to_mark(ties.leads, marks, item) }
+    }
+  }
+
+  prove is_closed(partners, items)
+    == (is_closed(ties.leads, inside) and is_closed(ties.leads, outside))
+  prove splits_no_group(mentions, marks, items)
+    == (stands_alone(mentions, inside) and stands_alone(mentions, outside))
+}
+
+proof fn partners_make_groups<K: Key + Copy + Owned>(
+  ties: Ties<K>,
+  marks: [Size],
+  partners: [List<Size>],
+) {
+  require are_valid(partners), are_partners(ties.leads, marks, partners)
+  claim every item: Size {
+    every other: Size {
+      is_joined(partners, item, other) == are_grouped(ties.mentions(), marks, item, other)
+    }
+  }
+
+  prove every items: List<Size> {
+    is_closed(partners, items) == splits_no_group(ties.mentions(), marks, items)
+  } by {
+    closed_splits_no_group(ties, marks, partners, items)
+  }
+}
