@@ -14,12 +14,14 @@ import ./lives {
   Lives, broken_is_crossed, crossed_is_broken, lives_are_in_order, unprovided_are_missing,
 }
 import ./places { all_but, are_partners, is_joined, last_of_groups, leads_to_mark, partners_of }
-import ./plans { Planner }
+import ./plans { Planner, misfit_stops_every_plan, part_is_no_larger }
 import ./relations {
   Mention, breaks_nothing, includes, is_broken, is_forced, is_live_first, is_mentioned_first,
   is_missing, key_crosses, mentions_by, needs, stands_alone,
 }
-import ./splits { are_grouped, are_places, is_once_only, splits_no_group }
+import ./splits {
+  Split, are_grouped, are_places, is_no_worse, is_once_only, size_of, splits_no_group,
+}
 
 // The keys that one item mentions. An item needs every item that introduces or shares one of its
 // keys, and two items are related if either needs the other.
@@ -358,20 +360,70 @@ pub fn Ties.plan_split(self, limit: Size, sizes: [Size], once_only: [Size] = [])
     fails TooLarge {
   require sizes.size == @size
   require every item in once_only { item < @size }
+  claim never panics
+  claim terminates
+
+  spec split = Split { mentions: @mentions(), places: @places(once_only), sizes, limit }
+
+  // It's refused only if there's no plan, and then at the earliest place that doesn't fit.
+  claim if fails refusal {
+    (every bounds: List<Size> { not split.is_plan(bounds) })
+      and refusal.place < @size
+      and not split.fits(refusal.place, refusal.place + 1)
+      and (every place in 0..refusal.place { split.fits(place, place + 1) })
+      and split.are_items_for(refusal.items, refusal.place, refusal.place + 1)
+  }
+
+  claim if succeeds { split.is_plan(bounds_of(result)) }
+  claim if succeeds {
+    every at, file in result {
+      file.stretch.start == bounds_of(result)[at] and is_right(split, file)
+    }
+  }
+
+  claim if succeeds {
+    every other: List<Size> {
+      if split.is_plan(other) { is_no_worse(@gaps.counts, bounds_of(result), other) }
+    }
+  }
 
   places = @places(once_only)
   planner = Planner.new(@leads, places, sizes, limit)
+  proof planner_has_same_plans(self, planner)
   if planner.first_misfit() is some(place) {
-    fail TooLarge { place, items: @with_needs(planner.own_items(place, place + 1)) }
+    proof misfit_stops_every_plan(planner, place)
+    fail TooLarge { place, items: @items_for(planner, place, place + 1) }
   }
 
   bounds = planner.bounds(@gaps.counts)
-  List.filled_by(bounds.size - 1, at => {
-    stretch = Span { start: bounds[at], end: bounds[at + 1] }
-    items = @with_needs(planner.own_items(stretch.start, stretch.end))
-    repeats = items.filter(item => not (stretch.start <= places[item] < stretch.end))
-    File { stretch, items, repeats, size: items.sum(item => sizes[item]) }
+  files = List.filled_by(bounds.size - 1, at => {
+    @file_for(planner, Span { start: bounds[at], end: bounds[at + 1] })
   })
+
+  prove bounds_of(files) == bounds
+  files
+}
+
+fn Ties.file_for(self, planner: Planner, stretch: Span) -> File {
+  proved require planner.leads == @leads and stretch.end <= @size
+  proved require planner.fits(stretch.start, stretch.end)
+  claim never panics
+  claim terminates
+  claim result.stretch == stretch and is_right(@split_of(planner), result)
+
+  items = @items_for(planner, stretch.start, stretch.end)
+  proof smallest_file_fits(self, planner, items, stretch.start, stretch.end)
+  repeats = items.filter(item => not (stretch.start <= planner.places[item] < stretch.end))
+  File { stretch, items, repeats, size: items.sum(item => planner.sizes[item]) }
+}
+
+fn Ties.items_for(self, planner: Planner, start: Size, end: Size) -> List<Size> {
+  proved require planner.leads == @leads and start <= end <= @size
+  claim never panics
+  claim terminates
+  claim @split_of(planner).are_items_for(result, start, end)
+
+  @with_needs(planner.own_items(start, end))
 }
 
 // Each item's place: the last item of its group if it's once-only, or else itself.
@@ -413,6 +465,21 @@ spec fn Ties.is_no_worse(self, gap: Int, other: Int, wanted: Int) -> Bool {
     and 0 <= other <= @size
     and (@live_count(gap), (gap - wanted).abs(), gap)
       <= (@live_count(other), (other - wanted).abs(), other)
+}
+
+// The gaps at which these files start and end.
+spec fn bounds_of(files: [File]) -> [Size] { [0] + files.map(file => file.stretch.end) }
+
+// Whether a file's items, repeats and size are those of its stretch, and it's within the limit.
+spec fn is_right<K: Key + Copy + Owned>(split: Split<K>, file: File) -> Bool {
+  Span { start, end } = file.stretch
+  split.are_items_for(file.items, start, end)
+    and is_rising(file.repeats)
+    and (every item: Size {
+      file.repeats.has(item) == (file.items.has(item) and not (start <= split.places[item] < end))
+    })
+    and file.size == size_of(split.sizes, file.items)
+    and file.size <= split.limit
 }
 
 internal spec fn items_in(start: Size, end: Size) -> [Size] {

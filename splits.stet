@@ -1,7 +1,8 @@
 // What a plan has to be. Like those in relations.stet, these terms are never compiled, and share
 // nothing with the code that they judge.
 
-import ./relations { Mention, needs, stands_alone }
+import ./gaps { is_rising }
+import ./relations { Mention, includes, needs, stands_alone }
 
 // Whether an item is marked or needs one that is, so that nothing stands alone with it but no mark.
 pub spec fn is_once_only<K: Key + Copy + Owned>(
@@ -79,4 +80,44 @@ pub spec fn is_no_worse(counts: [Int], bounds: [Size], other: [Size]) -> Bool {
     or (bounds.size == other.size and every at in 1..bounds.size {
       if bounds[at - 1] == other[at - 1] { is_as_good(counts, bounds[at], other[at]) }
     })
+}
+
+// A list to be split, with each item's place and size.
+pub spec data Split<K: Key + Copy + Owned> {
+  mentions: List<Mention<K>>,
+  places: List<Size>,
+  sizes: List<Size>,
+  limit: Int,
+}
+
+// Whether any file at all could have this stretch's items, stand alone and be within the limit.
+pub spec fn Split.fits(self, start: Int, end: Int) -> Bool {
+  any file: List<Size> {
+    covers(@places, file, start, end)
+      and stands_alone(@mentions, file)
+      and size_of(@sizes, file) <= @limit
+  }
+}
+
+// Whether these gaps divide the whole list into stretches that fit, none of them empty.
+pub spec fn Split.is_plan(self, bounds: [Size]) -> Bool {
+  bounds.size > 0
+    and bounds[0] == 0
+    and bounds[bounds.size - 1] == @places.size
+    and every at in 1..bounds.size {
+      bounds[at - 1] < bounds[at] <= @places.size and @fits(bounds[at - 1], bounds[at])
+    }
+}
+
+// Whether these are a stretch's own items and all that they need, in order, and nothing else.
+pub spec fn Split.are_items_for(self, items: [Size], start: Int, end: Int) -> Bool {
+  is_rising(items)
+    and (every item in items { item < @places.size })
+    and covers(@places, items, start, end)
+    and stands_alone(@mentions, items)
+    and every other: List<Size> {
+      if covers(@places, other, start, end) and stands_alone(@mentions, other) {
+        includes(other, items)
+      }
+    }
 }

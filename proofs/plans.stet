@@ -111,7 +111,7 @@ spec fn Planner.are_earliest(self, bounds: [Size]) -> Bool {
     and every at in 1..bounds.size { @is_earliest_start(bounds[at - 1], bounds[at]) }
 }
 
-pub proof fn shorter_fits(planner: Planner, start: Int, end: Int, from: Int, to: Int) {
+proof fn shorter_fits(planner: Planner, start: Int, end: Int, from: Int, to: Int) {
   claim if planner.fits(start, end) and start <= from and to <= end { planner.fits(from, to) }
 
   prove every file: List<Size> {
@@ -226,6 +226,18 @@ proof fn course_is_best(
     } by {
       none_is_earlier(planner, earliest, other, other.size - 1 - at)
       prove planner.is_best_end(counts, bounds[at - 1], earliest[at], bounds[at])
+    }
+  }
+}
+
+// Some stretch of any plan has this place, and a part of a stretch that fits would fit too.
+pub proof fn misfit_stops_every_plan(planner: Planner, place: Size) {
+  require place < planner.places.size, not planner.fits(place, place + 1)
+  claim every bounds: List<Size> { not planner.is_plan(bounds) }
+
+  prove every bounds: List<Size> { not planner.is_plan(bounds) } by {
+    if planner.is_plan(bounds) and bounds.find_where(gap => gap > place) is some(at) {
+      shorter_fits(planner, bounds[at - 1], bounds[at], place, place + 1)
     }
   }
 }

@@ -80,3 +80,42 @@ proof fn partners_make_groups<K: Key + Copy + Owned>(
     closed_splits_no_group(ties, marks, partners, items)
   }
 }
+
+spec fn Ties.split_of(self, planner: Planner) -> Split<K> {
+  Split {
+    mentions: @mentions(),
+    places: planner.places,
+    sizes: planner.sizes,
+    limit: planner.limit,
+  }
+}
+
+proof fn planner_has_same_plans<K: Key + Copy + Owned>(ties: Ties<K>, planner: Planner) {
+  require planner.leads == ties.leads
+
+  spec split = ties.split_of(planner)
+
+  claim every start: Int {
+    every end: Int { planner.fits(start, end) == split.fits(start, end) }
+  }
+
+  claim every bounds: List<Size> { planner.is_plan(bounds) == split.is_plan(bounds) }
+}
+
+proof fn smallest_file_fits<K: Key + Copy + Owned>(
+  ties: Ties<K>,
+  planner: Planner,
+  items: [Size],
+  start: Size,
+  end: Size,
+) {
+  require planner.leads == ties.leads, planner.fits(start, end)
+  require ties.split_of(planner).are_items_for(items, start, end)
+  claim size_of(planner.sizes, items) <= planner.limit
+
+  prove every file: List<Size> {
+    if planner.can_be_file(file, start, end) { size_of(planner.sizes, items) <= planner.limit }
+  } by {
+    part_is_no_larger(planner.sizes, items, file)
+  }
+}
