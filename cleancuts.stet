@@ -20,7 +20,7 @@ import ./relations {
   is_missing, key_crosses, mentions_by, needs, stands_alone,
 }
 import ./splits {
-  Split, are_grouped, are_places, is_no_worse, is_once_only, size_of, splits_no_group,
+  Split, are_grouped, are_places, covers, is_no_worse, is_once_only, size_of, splits_no_group,
 }
 
 // The keys that one item mentions. An item needs every item that introduces or shares one of its
@@ -387,6 +387,14 @@ pub fn Ties.plan_split(self, limit: Size, sizes: [Size], once_only: [Size] = [])
     }
   }
 
+  // No item is lost, and none that's once-only is replayed twice.
+  claim if succeeds {
+    every item in 0..@size {
+      (any file in result { file.owns(item) })
+        and has_no_second_home(result, item, is_once_only(@mentions(), once_only, item))
+    }
+  }
+
   places = @places(once_only)
   planner = Planner.new(@leads, places, sizes, limit)
   proof planner_has_same_plans(self, planner)
@@ -401,6 +409,13 @@ pub fn Ties.plan_split(self, limit: Size, sizes: [Size], once_only: [Size] = [])
   })
 
   prove bounds_of(files) == bounds
+  prove every item in 0..@size {
+    (any file in files { file.owns(item) })
+      and has_no_second_home(files, item, is_once_only(@mentions(), once_only, item))
+  } by {
+    has_one_home(split, once_only, files, item)
+  }
+
   files
 }
 
@@ -480,6 +495,18 @@ spec fn is_right<K: Key + Copy + Owned>(split: Split<K>, file: File) -> Bool {
     })
     and file.size == size_of(split.sizes, file.items)
     and file.size <= split.limit
+}
+
+spec fn File.owns(self, item: Size) -> Bool { @items.has(item) and not @repeats.has(item) }
+
+// Whether no two files own an item, or if it's once-only, even hold it.
+spec fn has_no_second_home(files: [File], item: Size, is_moved: Bool) -> Bool {
+  every j in 0..files.size {
+    every i in 0..j {
+      not (files[i].owns(item) and files[j].owns(item))
+        and not (is_moved and files[i].items.has(item) and files[j].items.has(item))
+    }
+  }
 }
 
 internal spec fn items_in(start: Size, end: Size) -> [Size] {

@@ -15,20 +15,22 @@ pub fn text_calls_answer(
   items: [Keys<Text>],
   selection: Span,
   picks: [Size],
+  sizes: [Size],
   wanted: Size,
   reach: Size,
 ) {
-  calls_answer(items, selection, picks, wanted, reach)
+  calls_answer(items, selection, picks, sizes, wanted, reach)
 }
 
 pub fn int_calls_answer(
   items: [Keys<Int>],
   selection: Span,
   picks: [Size],
+  sizes: [Size],
   wanted: Size,
   reach: Size,
 ) {
-  calls_answer(items, selection, picks, wanted, reach)
+  calls_answer(items, selection, picks, sizes, wanted, reach)
 }
 
 // It's enough for a position to be in the caller's own list, so no call asks more than README.md
@@ -37,6 +39,7 @@ fn calls_answer<K: Key + Copy + Owned>(
   items: [Keys<K>],
   selection: Span,
   picks: [Size],
+  sizes: [Size],
   wanted: Size,
   reach: Size,
 ) {
@@ -50,6 +53,10 @@ fn calls_answer<K: Key + Copy + Owned>(
   _ = ties.missing_keys()
   if selection.end <= items.size { _ = ties.widen(selection) }
   if picks.all(item => item < items.size) { _ = ties.with_needs(picks) }
+  if picks.all(item => item < items.size) and sizes.size == items.size {
+    _ = ties.plan_split(limit: wanted, sizes, once_only: picks) catch _ {}
+  }
+
   if wanted <= items.size {
     _ = ties.is_clean(wanted)
     _ = ties.live_count(wanted)
@@ -93,6 +100,27 @@ pub fn cut_file_means_the_same(items: [Keys<Text>], span: Span) -> ProofOnly<Boo
   lines = file.map(item => items[item])
   alone = Ties.of(lines, keys => keys)
   proof overlap_stands_alone(whole.mentions(), second, first, file)
+  proof file_keeps_needs(items, file)
+  proof_only(has_same_needs(alone.mentions(), whole.mentions(), file))
+}
+
+// And it's true of each file of a plan.
+pub fn planned_file_means_the_same(
+  items: [Keys<Text>],
+  limit: Size,
+  sizes: [Size],
+  marks: [Size],
+  at: Size,
+) -> ProofOnly<Bool> {
+  require sizes.size == items.size, every mark in marks { mark < items.size }
+  claim result
+
+  whole = Ties.of(items, keys => keys)
+  files = whole.plan_split(limit, sizes, marks) catch _ { return proof_only(true) }
+  if at >= files.size { return proof_only(true) }
+  file = files[at].items
+  lines = file.map(item => items[item])
+  alone = Ties.of(lines, keys => keys)
   proof file_keeps_needs(items, file)
   proof_only(has_same_needs(alone.mentions(), whole.mentions(), file))
 }

@@ -119,3 +119,91 @@ proof fn smallest_file_fits<K: Key + Copy + Owned>(
     part_is_no_larger(planner.sizes, items, file)
   }
 }
+
+proof fn has_one_home<K: Key + Copy + Owned>(
+  split: Split<K>,
+  marks: [Size],
+  files: [File],
+  item: Size,
+) {
+  require are_places(split.mentions, marks, split.places), item < split.places.size
+  require split.is_plan(bounds_of(files))
+  require every at, file in files {
+    file.stretch.start == bounds_of(files)[at] and is_right(split, file)
+  }
+
+  claim any file in files { file.owns(item) }
+  claim has_no_second_home(files, item, is_once_only(split.mentions, marks, item))
+
+  bounds = bounds_of(files)
+  prove every at, file in files { file.stretch.end == bounds[at + 1] }
+  bounds_rise(split, bounds)
+  if bounds.find_where(gap => gap > split.places[item]) is some(at) {
+    prove files[at - 1].owns(item)
+  }
+
+  if is_once_only(split.mentions, marks, item) {
+    prove every file in files {
+      if file.items.has(item) { file.owns(item) }
+    } by {
+      once_only_stays_home(split, marks, file.items, file.stretch, item)
+    }
+  }
+}
+
+proof fn bounds_rise<K: Key + Copy + Owned>(split: Split<K>, bounds: [Size]) {
+  require split.is_plan(bounds)
+  claim is_rising(bounds)
+
+  prove every at in 1..bounds.size { bounds[at - 1] < bounds[at] }
+}
+
+// A file would still stand alone without the once-only items of other stretches, so it has none.
+proof fn once_only_stays_home<K: Key + Copy + Owned>(
+  split: Split<K>,
+  marks: [Size],
+  items: List<Size>,
+  stretch: Span,
+  item: Size,
+) {
+  require are_places(split.mentions, marks, split.places)
+  require split.are_items_for(items, stretch.start, stretch.end)
+  require items.has(item), is_once_only(split.mentions, marks, item)
+  claim stretch.start <= split.places[item] < stretch.end
+
+  mentions = split.mentions
+  kept = items.filter(each => {
+    stretch.start <= split.places[each] < stretch.end or not is_once_only(mentions, marks, each)
+  })
+
+  once_only_spreads(mentions, marks)
+  prove every at in 0..mentions.size {
+    every needed in 0..mentions.size {
+      if needs(mentions, at, needed) and kept.has(mentions[at].item) {
+        kept.has(mentions[needed].item)
+      }
+    }
+  } by {
+    if is_once_only(mentions, marks, mentions[needed].item) {
+      related_share_a_place(mentions, marks, split.places, at, needed)
+    }
+  }
+
+  prove stands_alone(mentions, kept) and covers(split.places, kept, stretch.start, stretch.end)
+}
+
+proof fn related_share_a_place<K: Key + Copy + Owned>(
+  mentions: [Mention<K>],
+  marks: [Size],
+  places: [Size],
+  at: Int,
+  needed: Int,
+) {
+  require are_places(mentions, marks, places), needs(mentions, at, needed)
+  require is_once_only(mentions, marks, mentions[needed].item)
+  require mentions[at].item < places.size, mentions[needed].item < places.size
+  claim places[mentions[at].item] == places[mentions[needed].item]
+
+  prove are_grouped(mentions, marks, places[mentions[at].item], mentions[needed].item)
+  prove are_grouped(mentions, marks, places[mentions[needed].item], mentions[at].item)
+}
