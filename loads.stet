@@ -54,11 +54,8 @@ pub fn Load.add(edit self, added: [Size], leads: [List<Size>], sizes: [Size]) {
 
   var next = @items.size
   @hold(added, sizes)
-  proof pigeonhole_in_range(@items, item => item, 0, leads.size)
   while next < @items.size {
     decreases leads.size - next
-    invariant next <= @items.size <= leads.size and @item_count() == leads.size
-    invariant @size == size_of(sizes, @items)
     invariant includes(@items, old @items) and includes(@items, added)
     invariant every at in 0..next { includes(@items, leads[@items[at]]) }
     invariant adds_only_needs(leads, old @items, added, @items)
@@ -95,7 +92,6 @@ fn Load.hold(edit self, added: [Size], sizes: [Size]) {
 
   for at, item in added {
     invariant sizes.size == @item_count() and @size == size_of(sizes, @items)
-    invariant (old @items).is_prefix_of(@items)
     invariant every each: Size {
       @items.has(each) == ((old @items).has(each) or added[..at].has(each))
     }

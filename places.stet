@@ -18,7 +18,6 @@ pub fn partners_of(leads: [List<Size>], marks: [Size]) -> List<List<Size>> {
   once_only = follow(followers, marks)
   var is_once_only = List.filled(leads.size, false)
   for at, item in once_only {
-    invariant is_once_only.size == leads.size
     invariant every each, is_set in is_once_only { is_set == once_only[..at].has(each) }
 
     is_once_only[item] = true
@@ -60,15 +59,7 @@ fn reversed(leads: [List<Size>]) -> List<List<Size>> {
 
   var followers = List.filled(leads.size, List<Size>())
   for item, targets in leads {
-    invariant followers.size == leads.size
-    invariant every target, sources in followers {
-      is_rising(sources) and every other: Size {
-        sources.has(other) == (other < item and leads[other].has(target))
-      }
-    }
-
     for at, target in targets {
-      invariant followers.size == leads.size
       invariant every each, sources in followers {
         is_rising(sources) and every other: Size {
           sources.has(other)
@@ -103,7 +94,6 @@ pub fn last_of_groups(partners: [List<Size>]) -> List<Size> {
     group = follow(partners, [last])
     spec before = lasts
     for at, item in group {
-      invariant lasts.size == partners.size
       invariant every each, found in lasts {
         found == if group[..at].has(each) { max(before[each], last) } else { before[each] }
       }

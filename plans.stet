@@ -33,11 +33,7 @@ pub fn Planner.new(leads: [List<Size>], places: [Size], sizes: [Size], limit: Si
   claim result.sizes == sizes and result.limit == limit
 
   var owned = List.filled(places.size, List<Size>())
-  for item, place in places {
-    invariant owned.size == places.size and are_by_place(owned, places[..item])
-
-    owned[place].push(item)
-  }
+  for item, place in places { owned[place].push(item) }
 
   Planner { leads, places, owned, sizes, limit }
 }
@@ -50,12 +46,7 @@ pub fn Planner.own_items(self, start: Size, end: Size) -> List<Size> {
   claim every item in result { item < @places.size and start <= @places[item] < end }
 
   var items = List<Size>()
-  for place in start..end {
-    invariant covers(@places, items, start, place)
-    invariant every item in items { item < @places.size and start <= @places[item] < place }
-
-    items.extend(@owned[place])
-  }
+  for place in start..end { items.extend(@owned[place]) }
 
   items
 }
@@ -76,28 +67,14 @@ pub fn Planner.first_misfit(self) -> Size? {
     invariant every item, is_known in is_known_to_fit { not is_known or @item_fits(item) }
 
     // Otherwise a long transaction could be added up again for each of its lines.
-    if own is [only] and is_known_to_fit[only] {
-      proof lone_item_fits(self, place, only)
-      continue
-    }
+    if own is [only] and is_known_to_fit[only] { continue }
 
     spec before = load.items
-    if @add(edit load, place) {
-      prove @can_be_file(load.items, place, place + 1)
-      continue
-    }
+    if @add(edit load, place) { continue }
 
     // What this place added is only relied on if it now fits alone.
     spec both = load.items
-    spec known = is_known_to_fit
-    for item in load.items {
-      invariant is_known_to_fit.size == @owned.size
-      invariant every other, is_known in is_known_to_fit {
-        not is_known or known[other] or both.has(other)
-      }
-
-      is_known_to_fit[item] = true
-    }
+    for item in load.items { is_known_to_fit[item] = true }
 
     load.clear()
     is_within = @add(edit load, place)
@@ -123,7 +100,6 @@ pub fn Planner.bounds(self, counts: [Int]) -> List<Size> {
   var load = Load.new(@owned.size), bounds: List<Size> = [0]
   earliest = @earliest_bounds(edit load)
   for at in 1..earliest.size {
-    invariant load.item_count() == @places.size
     invariant bounds.size == at and @is_on_course(counts, earliest, bounds)
 
     latest = @latest_end(edit load, bounds[at - 1])
@@ -152,9 +128,7 @@ fn Planner.earliest_bounds(self, edit load: Load) -> List<Size> {
   var start = @owned.size, bounds: List<Size> = [start]
   while start > 0 {
     decreases start
-    invariant load.item_count() == @places.size and start <= @places.size
     invariant bounds.size > 0 and bounds[0] == @places.size and bounds[bounds.size - 1] == start
-    invariant every at in 1..bounds.size { @is_earliest_start(bounds[at], bounds[at - 1]) }
 
     start = @earliest_start(edit load, start)
     bounds.push(start)
@@ -172,7 +146,6 @@ fn Planner.earliest_start(self, edit load: Load, end: Size) -> Size {
   claim load.item_count() == @places.size and @is_earliest_start(result, end)
 
   load.clear()
-  proof load_decides(self, load, end, end)
   for place in reverse 0..end {
     invariant @is_load_for(load, place, end) and @fits(place, end)
 

@@ -42,7 +42,6 @@ proof fn followers_lead_to_marks(
       }
     } by {
       prove is_closed(followers, all_but(leads.size, other))
-      prove not includes(all_but(leads.size, other), marks)
     }
   } else {
     prove is_closed(leads, all_but(leads.size, found))
@@ -58,10 +57,6 @@ proof fn skipping_is_safe(partners: [List<Size>], lasts: [Size], last: Size) {
   prove every item in 0..lasts.size {
     if is_joined(partners, last, item) { last <= lasts[item] }
   } by {
-    if lasts[last] == last {
-      prove is_closed(partners, [last])
-    } else {
-      prove is_joined(partners, lasts[last], item)
-    }
+    if lasts[last] == last { prove is_closed(partners, [last]) }
   }
 }

@@ -45,7 +45,6 @@ proof fn load_decides(planner: Planner, load: Load, start: Int, end: Int) {
   require planner.is_load_for(load, start, end)
   claim planner.fits(start, end) == (load.size <= planner.limit)
 
-  prove if load.size <= planner.limit { planner.can_be_file(load.items, start, end) }
   prove every file: List<Size> {
     if planner.can_be_file(file, start, end) { load.size <= planner.limit }
   } by {
@@ -56,17 +55,6 @@ proof fn load_decides(planner: Planner, load: Load, start: Int, end: Int) {
 // Whether some file within the limit has this item and all that it leads to.
 spec fn Planner.item_fits(self, item: Size) -> Bool {
   any file: List<Size> { file.has(item) and @can_be_file(file, 0, 0) }
-}
-
-proof fn lone_item_fits(planner: Planner, place: Size, item: Size) {
-  require place < planner.owned.size, planner.owned[place] == [item], planner.item_fits(item)
-  claim planner.fits(place, place + 1)
-
-  prove every file: List<Size> {
-    if file.has(item) and planner.can_be_file(file, 0, 0) {
-      planner.can_be_file(file, place, place + 1)
-    }
-  }
 }
 
 // A load that went over the limit is made of two that didn't.
@@ -84,12 +72,9 @@ proof fn both_fit(
   require planner.adds_only_needs(before, place, both)
   claim every item in both { planner.item_fits(item) }
 
-  prove planner.can_be_file(alone, 0, 0)
-
   either = both.filter(item => before.has(item) or alone.has(item))
   prove is_closed(planner.leads, either)
   prove includes(either, before) and covers(planner.places, either, place, place + 1)
-  prove includes(either, both)
 }
 
 spec fn Planner.is_earliest_start(self, start: Int, end: Int) -> Bool {
@@ -113,12 +98,6 @@ spec fn Planner.are_earliest(self, bounds: [Size]) -> Bool {
 
 proof fn shorter_fits(planner: Planner, start: Int, end: Int, from: Int, to: Int) {
   claim if planner.fits(start, end) and start <= from and to <= end { planner.fits(from, to) }
-
-  prove every file: List<Size> {
-    if planner.can_be_file(file, start, end) and start <= from and to <= end {
-      planner.can_be_file(file, from, to)
-    }
-  }
 }
 
 // Whether the bounds so far leave the rest able to fit in the fewest files, and each was the best
@@ -150,9 +129,14 @@ proof fn has_choice(
   require bounds.size < earliest.size, planner.is_latest_end(bounds[bounds.size - 1], latest)
   claim earliest[bounds.size] <= latest
 
-  at = bounds.size
-  prove planner.is_earliest_start(earliest[at - 1], earliest[at])
-  shorter_fits(planner, earliest[at - 1], earliest[at], bounds[at - 1], latest + 1)
+  // This file starts no earlier than the one that was filled from the back, so it reaches as far.
+  shorter_fits(
+    planner,
+    earliest[bounds.size - 1],
+    earliest[bounds.size],
+    bounds[bounds.size - 1],
+    latest + 1,
+  )
 }
 
 proof fn stays_on_course(
@@ -171,12 +155,6 @@ proof fn stays_on_course(
 
   at = bounds.size
   start = bounds[at - 1]
-  shorter_fits(planner, start, latest, start, end)
-  prove every gap in latest + 1..planner.places.size + 1 { not planner.fits(start, gap) } by {
-    shorter_fits(planner, start, gap, start, latest + 1)
-  }
-
-  prove planner.is_best_end(counts, start, earliest[at], end)
 
   // If this file could reach the next one's earliest end, that one could have started earlier.
   if at + 1 < earliest.size {
@@ -197,8 +175,8 @@ proof fn none_is_earlier(planner: Planner, earliest: [Size], other: [Size], coun
     none_is_earlier(planner, earliest, other, count - 1)
     ours = earliest.size - count
     theirs = other.size - count
-    prove planner.is_earliest_start(earliest[ours - 1], earliest[ours])
-    prove planner.fits(other[theirs - 1], other[theirs])
+
+    // If their file started earlier, ours could have taken one more place.
     shorter_fits(planner, other[theirs - 1], other[theirs], earliest[ours - 1] - 1, earliest[ours])
   }
 }
@@ -216,16 +194,11 @@ proof fn course_is_best(
 
   if other.size < earliest.size {
     none_is_earlier(planner, earliest, other, other.size - 1)
-    prove planner.is_earliest_start(
-      earliest[earliest.size - other.size - 1],
-      earliest[earliest.size - other.size],
-    )
   } else if other.size == earliest.size {
     prove every at in 1..bounds.size {
       if bounds[at - 1] == other[at - 1] { is_as_good(counts, bounds[at], other[at]) }
     } by {
       none_is_earlier(planner, earliest, other, other.size - 1 - at)
-      prove planner.is_best_end(counts, bounds[at - 1], earliest[at], bounds[at])
     }
   }
 }

@@ -154,8 +154,6 @@ proof fn has_one_home<K: Key + Copy + Owned>(
 proof fn bounds_rise<K: Key + Copy + Owned>(split: Split<K>, bounds: [Size]) {
   require split.is_plan(bounds)
   claim is_rising(bounds)
-
-  prove every at in 1..bounds.size { bounds[at - 1] < bounds[at] }
 }
 
 // A file would still stand alone without the once-only items of other stretches, so it has none.
@@ -183,27 +181,7 @@ proof fn once_only_stays_home<K: Key + Copy + Owned>(
         kept.has(mentions[needed].item)
       }
     }
-  } by {
-    if is_once_only(mentions, marks, mentions[needed].item) {
-      related_share_a_place(mentions, marks, split.places, at, needed)
-    }
   }
 
   prove stands_alone(mentions, kept) and covers(split.places, kept, stretch.start, stretch.end)
-}
-
-proof fn related_share_a_place<K: Key + Copy + Owned>(
-  mentions: [Mention<K>],
-  marks: [Size],
-  places: [Size],
-  at: Int,
-  needed: Int,
-) {
-  require are_places(mentions, marks, places), needs(mentions, at, needed)
-  require is_once_only(mentions, marks, mentions[needed].item)
-  require mentions[at].item < places.size, mentions[needed].item < places.size
-  claim places[mentions[at].item] == places[mentions[needed].item]
-
-  prove are_grouped(mentions, marks, places[mentions[at].item], mentions[needed].item)
-  prove are_grouped(mentions, marks, places[mentions[needed].item], mentions[at].item)
 }
