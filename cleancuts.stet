@@ -62,6 +62,13 @@ pub data File {
 // Why there's no plan: the items of this place, with all that they need, are over the limit.
 pub data TooLarge { place: Size, items: List<Size> }
 
+// It leaves out the items, since there may be millions.
+TooLarge is Shown {
+  fn text(self) -> LogLine {
+    "the items of place {@place}, with all that they need, are over the limit"
+  }
+}
+
 // Takes a list's keys an item at a time, so that the list itself needn't be in memory.
 pub type Builder<K: Key + Copy + Owned> { lives: Lives<K> }
   claim @lives.is_between_items()

@@ -28,6 +28,11 @@ test "a refusal names the earliest place that doesn't fit, and what it needs" {
   }
 }
 
+test "a refusal can be printed" {
+  refusal = TooLarge { place: 1, items: [0, 1] }
+  expect "{refusal}" == "the items of place 1, with all that they need, are over the limit"
+}
+
 test "a clean cut wins over a fuller first file" {
   expect plan("- - +x ?x ?x -", 4) == [file(0, 2, [0, 1], [], 2), file(2, 6, [2, 3, 4, 5], [], 4)]
 }
