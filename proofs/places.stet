@@ -29,7 +29,10 @@ proof fn followers_lead_to_marks(
   found: [Size],
   item: Size,
 ) {
-  require leads.size <= 1 << 48, are_valid(leads), are_reversed(leads, followers), item < leads.size
+  require leads.size <= Size.max_items(),
+    are_valid(leads),
+    are_reversed(leads, followers),
+    item < leads.size
   require every mark in marks { mark < leads.size }
   require includes(found, marks), is_closed(followers, found)
   require every each in found { is_reached(followers, marks, each) }

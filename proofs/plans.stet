@@ -70,11 +70,21 @@ proof fn both_fit(
     includes(both, before),
     covers(planner.places, both, place, place + 1)
   require planner.adds_only_needs(before, place, both)
+  require max(max(before.size, alone.size), both.size) <= Size.max_items()
   claim every item in both { planner.item_fits(item) }
 
   either = both.filter(item => before.has(item) or alone.has(item))
   prove is_closed(planner.leads, either)
   prove includes(either, before) and covers(planner.places, either, place, place + 1)
+
+  // The load has nothing needless, so each of its items is in one of the two.
+  prove includes(either, both)
+
+  // Either of them is a file that shows that its items fit.
+  prove every item in before { planner.item_fits(item) }
+
+  // The second was only known to be a file for its own place.
+  prove planner.can_be_file(alone, 0, 0) and every item in alone { planner.item_fits(item) }
 }
 
 spec fn Planner.is_earliest_start(self, start: Int, end: Int) -> Bool {

@@ -126,8 +126,10 @@ proof fn has_one_home<K: Key + Copy + Owned>(
   files: [File],
   item: Size,
 ) {
+  require split.places.size <= Size.max_items()
   require are_places(split.mentions, marks, split.places), item < split.places.size
-  require split.is_plan(bounds_of(files))
+  require split.is_plan(bounds_of(files)),
+    every file in files { file.items.size <= Size.max_items() }
   require every at, file in files {
     file.stretch.start == bounds_of(files)[at] and is_right(split, file)
   }
@@ -164,9 +166,10 @@ proof fn once_only_stays_home<K: Key + Copy + Owned>(
   stretch: Span,
   item: Size,
 ) {
+  require split.places.size <= Size.max_items()
   require are_places(split.mentions, marks, split.places)
   require split.are_items_for(items, stretch.start, stretch.end)
-  require items.has(item), is_once_only(split.mentions, marks, item)
+  require items.size <= Size.max_items(), items.has(item), is_once_only(split.mentions, marks, item)
   claim stretch.start <= split.places[item] < stretch.end
 
   mentions = split.mentions
@@ -174,14 +177,33 @@ proof fn once_only_stays_home<K: Key + Copy + Owned>(
     stretch.start <= split.places[each] < stretch.end or not is_once_only(mentions, marks, each)
   })
 
-  once_only_spreads(mentions, marks)
-  prove every at in 0..mentions.size {
+  // Each group is kept whole or not at all.
+  groups_are_together(mentions, marks, split.places)
+  prove stands_alone(mentions, kept) and covers(split.places, kept, stretch.start, stretch.end)
+
+  // The file has nothing needless, so nothing was taken out.
+  prove includes(kept, items) and kept.has(item)
+}
+
+proof fn groups_are_together<K: Key + Copy + Owned>(
+  mentions: [Mention<K>],
+  marks: [Size],
+  places: [Size],
+) {
+  require are_places(mentions, marks, places)
+  claim every at in 0..mentions.size {
     every needed in 0..mentions.size {
-      if needs(mentions, at, needed) and kept.has(mentions[at].item) {
-        kept.has(mentions[needed].item)
+      if needs(mentions, at, needed)
+          and is_once_only(mentions, marks, mentions[needed].item)
+          and mentions[at].item < places.size
+          and mentions[needed].item < places.size {
+        is_once_only(mentions, marks, mentions[at].item)
+          and places[mentions[at].item] == places[mentions[needed].item]
       }
     }
+  } by {
+    // Each one's place is in a group with the other, so neither place is the later.
+    prove are_grouped(mentions, marks, places[mentions[at].item], mentions[needed].item)
+      and are_grouped(mentions, marks, places[mentions[needed].item], mentions[at].item)
   }
-
-  prove stands_alone(mentions, kept) and covers(split.places, kept, stretch.start, stretch.end)
 }
