@@ -7,7 +7,7 @@ Add it to a Stet project with `stet add PATH/TO/THIS/FOLDER local/cleancuts`. Th
 each item introduces, uses or shares:
 
 ```stet
-import local/cleancuts { Keys, Span, Ties }
+import local/cleancuts { Keys, Span, Ties, TooLarge }
 
 fn keys_of(line: Str) -> Keys<Text> {
   match line.words().list() {
@@ -30,8 +30,44 @@ test "a short log" {
 }
 ```
 
-demo/main.stet splits a log into several files. Build it with `stet build demo/main.stet -o tmp/demo`,
-and run `tmp/demo`.
+## Making several files
+`plan_split` plans the whole split. Give it a limit, each item's size (its bytes, say, or 1 to count
+lines), and the positions of the items that mustn't be repeated, such as a transaction's lines.
+
+```stet
+test "files of at most three lines" {
+  log = ["define x", "transaction 7", "print x", "print x", "print x", "transaction 7"]
+  ties = Ties.of(log, keys_of)
+  sizes: List<Size> = List.filled(log.size, 1)
+  files = ties.plan_split(limit: 3, sizes, once_only: [1, 5])
+
+  // The definition is repeated, but the transaction goes whole to the file in which it ends.
+  expect files.map(file => file.items) == [[0, 2, 3], [0, 4], [1, 5]]
+  expect files[1].repeats == [0]
+
+  // "print x" and its definition can't go in a file of one line.
+  expect ties.plan_split(limit: 1, sizes, once_only: [1, 5]) fails TooLarge { place: 2, .. }
+}
+```
+
+**Mark your transactions once-only.** One that's left unmarked is repeated whole in every file that
+owns any of its lines. A long one can be repeated in very many files, so that the plan, and the time
+and memory that it takes, grow with the square of the list.
+
+- **Once-only items are moved, and never repeated.** An item that needs one, directly or not, is
+  once-only too. Those that are related, directly or through each other, form a group.
+- **Every item has a place.** It's the position of its group's last item, or else its own.
+- **Each File has a `stretch`** of the list, and owns the items whose places are in it. Its `items`
+  are those and all that they need, and its `repeats` are the ones that it doesn't own, from earlier
+  or later in the list. Both are in the list's order. Its `size` may equal the limit.
+- **The plan has the fewest files possible.** Of such plans, it's the one whose first cut carries
+  the fewest keys, and of equals the latest, and then likewise for each later cut. An empty list has
+  no files, and missing keys don't stop a plan.
+- **It fails with `TooLarge`** if one place's items, with all that they need, are over the limit.
+  That has the earliest such `place`, and those `items` in order.
+
+Sizes and the limit are from 0 to 2^56. demo/main.stet splits a log by its bytes. Build it with
+`stet build demo/main.stet -o tmp/demo`, and run `tmp/demo`.
 
 ## What's related
 | An item that | Needs |
@@ -50,14 +86,15 @@ it can be copied and doesn't borrow. So use Text, and not Str.
 
 ## Calls
 Items are numbered from 0, and gap `g` is just before item `g`. A Span leaves out its `end`. A gap,
-an item or a selection that's outside the list is the caller's mistake, and panics, but `wanted` may
-be past the end.
+an item, a mark or a selection that's outside the list is the caller's mistake, and panics, but
+`wanted` may be past the end. Sizes that don't match the list in number panic too.
 
 | Call | What it returns |
 |-|-|
 | `Ties.of(items, keys_of)` | The ties of a list. For one that isn't in memory, make a `Builder<K>.new()`, `add` each item's keys, and `finish` it. |
 | `is_clean(gap)` | Whether a cut there separates no related items |
 | `carried(gap)`, `live_count(gap)` | The keys that cross a gap, and how many there are |
+| `plan_split(limit, sizes, once_only = [])` | The fewest Files that stand alone and are within the limit |
 | `pieces()` | The smallest self-contained pieces, as Spans |
 | `widen(span)` | A selection, with its ends moved out to the nearest clean cuts |
 | `with_needs(items)` | Some items and all that they need, without the items in between |
@@ -66,18 +103,22 @@ be past the end.
 | `best_cut(wanted, reach)` | The Cut at that gap |
 | `missing_keys()` | The keys that are used, but never introduced or shared |
 
-To make several files, choose the gaps with `best_gap`, and pass each file's items to `with_needs`,
-as the demo does. A Cut's lists serve everything on one side, which is more than one file may need.
+A Cut's lists serve everything on one side, which is more than one of several files may need.
 
 Building takes time and memory in proportion to the items and their keys, under a second for a
 million items with a key or two each. After that, `best_gap` and `best_cut` look at each gap in
-reach, and `missing_keys` at each key. The other calls take time that grows with the keys and items
-in their answers, and barely with the list. `with_needs` and `cut_at` also step between the related
-items that they return, but just once from one to another, however many keys tie them.
+reach, and `missing_keys` at each key. The other calls, apart from `plan_split`, take time that
+grows with the keys and items in their answers, and barely with the list. `with_needs` and `cut_at`
+also step between the related items that they return, but just once from one to another, however
+many keys tie them.
+
+`plan_split` takes time that grows with the list and with the items in its files, repeats included.
+That's under a second for a million lines with few repeats, whether they go into ten files or a
+hundred thousand. At worst, a refusal takes as long as planning the places before it would have.
 
 ## What's proved
-relations.stet defines "needs" for the proofs, and they reach from the Keys that you pass to the
-answers that you get.
+relations.stet defines "needs" for the proofs, and splits.stet defines groups, places and plans. The
+proofs reach from the Keys that you pass to the answers that you get.
 - A cut is called clean exactly when no relation crosses it.
 - The pieces join back into the list. Each is between clean cuts, isn't empty and contains no clean
   cut.
@@ -87,13 +128,22 @@ answers that you get.
 - `with_needs` gives the smallest set that has the selection and all that it needs, in order.
 - A file made by `with_needs` means the same when it's read afresh: its items need each other, by
   the same keys, exactly as they did in the whole list. So does a file of the items between two
-  cuts, with the first Cut's `prepend_to_second` and the second's `append_to_first`.
+  cuts, with the first Cut's `prepend_to_second` and the second's `append_to_first`, and each file
+  of a plan.
 - With a Cut's repeated items, each part has all that it needs, and none of them could be left out.
 - `best_gap` and `best_cut` choose as the table says, and find a gap whenever one is in reach.
+- A plan's stretches are consecutive, cover the list and aren't empty. Each file holds its own items
+  and all that they need, and nothing else. Its repeats and size are right, and it's within the
+  limit.
+- Every item is owned by exactly one file, and a once-only item appears in no other.
+- No plan has fewer files, and of those with as few, none wins by the rule for choosing cuts.
+- A plan is refused only when none exists, and then with the earliest place that doesn't fit, and
+  exactly its items and their needs.
 - `missing_keys` has every key that's used but never introduced or shared, once, and no others, in
   the order of their first uses.
 - Naming a key again in one of an item's lists changes none of these relations or orders.
-- A call with no position outside the list always answers. It doesn't panic or run forever.
+- A call with no position outside the list, and a size for each item if it takes them, always
+  answers or is refused as above. It doesn't panic or run forever.
 
 Where the proofs stop:
 - They're checked for Text and Int keys. Reading afresh and naming a key again are proved for Text.
@@ -102,15 +152,17 @@ Where the proofs stop:
 - They suppose that memory doesn't run out, and don't say how long a call takes.
 
 ## What's checked at run time
-That a gap, an item or a selection is in the list. A call panics if it isn't, and tests show that
-for each call. The build also keeps some checks of the package's own indexes and sums, which
-`stet add` counts as unproved guards. They can't fail, since a call is proved to answer.
+That a gap, an item, a mark or a selection is in the list, and that there's a size for each item. A
+call panics otherwise, and tests show that for each call. The build also keeps some checks of the
+package's own indexes and sums, which `stet add` counts as unproved guards. They can't fail, since a
+call is proved to answer.
 
 ## What's only tested
 - Keys of types other than Text and Int.
 - That `keys_of` is called once for each item, in order, and that its failure reaches the caller.
 - The demo.
-- Speed, on six shapes of a million items (test/long_lists.stet), and on items with thousands of
-  keys (tests/wide.tests).
+- Speed, on lists of a million items (test/long_lists.stet and test/long_plans.stet), and on items
+  with thousands of keys (tests/wide.tests).
 
-The tests also compare the calls with a slow version that looks at every pair of items.
+The tests also compare the calls with a slow version that looks at every pair of items, and builds a
+file for every stretch.
