@@ -1,7 +1,11 @@
 # Notes
 
 ## Open questions
-None.
+- **What should a header do if one of its items is once-only,** by being marked or needing one that
+  is? The ticket puts the header in every file, but rule 11 forbids repeating that item, and the
+  ticket doesn't lift it. For now both are kept: the list gets one file if it fits, and is refused
+  if it doesn't (rule 12). The other choices are to leave that item out of the other files, which
+  would lose part of the header silently, or to repeat it, which would replay a transaction.
 
 ## Rules that must always hold
 1. A cut is called clean exactly when no relation crosses it.
@@ -12,17 +16,21 @@ None.
 6. With the items to repeat, each side of a cut has everything that its items need.
 7. A file made by `with_needs`, from Cuts' lists or by a plan has the same relations when it's read
    afresh.
-8. A call panics if a position or a mark is outside the list, or if the sizes don't match the list
-   in number. Otherwise it answers, though a plan's answer may be a refusal.
+8. A call panics if a position, a mark or a header's item is outside the list, or if the sizes don't
+   match the list in number. Otherwise it answers, though a plan's answer may be a refusal.
 9. Keys that aren't in its answer don't slow `with_needs` or `cut_at`, even in items that are.
-10. No file of a plan is over the limit. Each holds its own items and all that they need, and
-    nothing else.
+10. No file of a plan is over the limit. Each holds its own items, the header's and all that they
+    need, and nothing else. Each of those counts once toward its size.
 11. Every item is owned by exactly one file, and a once-only item appears in no other.
-12. A plan is refused only when none exists, and then it names the earliest place that doesn't fit.
-13. No plan has fewer files than the one given. Of those with as few, it has the first cut that
-    carries the fewest keys, and of equals the latest, then the second likewise, and so on.
+12. A plan is refused only when none exists, and then it names the earliest place that doesn't fit
+    with the header. If each fits, but a once-only header allows only one file, it names the
+    earliest that doesn't fit in that file, after the places before it.
+13. No plan with the same header has fewer files than the one given. Of those with as few, it has
+    the first cut that carries the fewest keys, and of equals the latest, then the second likewise,
+    and so on. The header adds no keys to any cut.
 14. A million lines are planned in a few seconds, whether they're short transactions going into ten
-    files or a hundred thousand, or one transaction, fitting or not, marked or not.
+    files or a hundred thousand, or one transaction, fitting or not, marked or not. A header of a
+    few lines doesn't noticeably slow that.
 
 ## Other rules
 - Items with no keys are related to nothing, so each is a piece unless a relation passes over it.
@@ -37,3 +45,6 @@ None.
   again counts as a new one. Within an item, uses come first, then introductions, then shares.
 - `missing_keys` is in the order of the keys' first uses.
 - Marks may come in any order, and marking an item twice is the same as marking it once.
+- A header's items may be named in any order, and naming one twice is the same as naming it once.
+- A header that's over the limit by itself is refused at place 0, even if item 0 was moved from
+  there to a later place.
