@@ -51,7 +51,7 @@ pub data Cut<K: Key + Copy + Owned> {
 pub data File {
   // It owns the items whose places are in here.
   stretch: Span,
-  // Those that it owns and all that they need, in order.
+  // Those that it owns, the header's and all that they need, in order.
   items: List<Size>,
   // The items that it holds but doesn't own, in order.
   repeats: List<Size>,
@@ -59,7 +59,8 @@ pub data File {
   size: Size,
 }
 
-// Why there's no plan: the items of this place, with all that they need, are over the limit.
+// Why there's no plan: the items of this place and the header, with all that they need, are over
+// the limit.
 pub data TooLarge { place: Size, items: List<Size> }
 
 // It leaves out the items, since there may be millions.
@@ -363,10 +364,18 @@ pub fn Ties.best_cut(self, wanted: Size, reach: Size) -> Cut<K>? {
 // The items in `once_only`, and all that need them, are moved and never repeated. Those that are
 // related form a group, and all take the place of its last item. Any other item's place is its own
 // position.
-pub fn Ties.plan_split(self, limit: Size, sizes: [Size], once_only: [Size] = []) -> List<File>
-    fails TooLarge {
+//
+// Every file also holds the items in `header` and all that they need. They keep their places.
+pub fn Ties.plan_split(
+  self,
+  limit: Size,
+  sizes: [Size],
+  once_only: [Size] = [],
+  header: [Size] = [],
+) -> List<File> fails TooLarge {
   require sizes.size == @size
   require every item in once_only { item < @size }
+  require every item in header { item < @size }
   claim never panics
   claim terminates
 
@@ -403,7 +412,7 @@ pub fn Ties.plan_split(self, limit: Size, sizes: [Size], once_only: [Size] = [])
   }
 
   places = @places(once_only)
-  planner = Planner.new(@leads, places, sizes, limit)
+  planner = Planner.new(@leads, places, sizes, limit, header)
   proof planner_has_same_plans(self, planner)
   if planner.first_misfit() is some(place) {
     proof misfit_stops_every_plan(planner, place)
@@ -445,7 +454,7 @@ fn Ties.items_for(self, planner: Planner, start: Size, end: Size) -> List<Size> 
   claim terminates
   claim @split_of(planner).are_items_for(result, start, end)
 
-  @with_needs(planner.own_items(start, end))
+  @with_needs(planner.header_and_own_items(start, end))
 }
 
 // Each item's place: the last item of its group if it's once-only, or else itself.

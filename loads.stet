@@ -1,16 +1,19 @@
-// Keeps the size of a file as items are added to it, each with all that it leads to.
+// Keeps the size of a file as items are added to its header, each with all that it leads to.
 
 import ./leads { are_valid, is_closed }
 import ./relations { includes }
 import ./splits { size_of }
 
 pub type Load {
-  // They're in the order in which they were found.
+  // The header's come first, and then the others in the order in which they were found.
   pub readonly items: List<Size>,
   // A flag for each item of the whole list.
   is_held: List<Bool>,
   // An Int would overflow at 128 items of the largest size.
   pub readonly size: i128,
+  // How many of the items are the header's, and the sum of their sizes.
+  pub readonly header_count: Size,
+  header_size: i128,
 }
   claim @items.all_distinct(item => item) and every item in @items { item < @is_held.size }
   claim every item, is_held in @is_held { is_held == @items.has(item) }
@@ -23,24 +26,28 @@ pub spec fn Load.is_complete(self, leads: [List<Size>], sizes: [Size]) -> Bool {
   @item_count() == leads.size and is_closed(leads, @items) and @size == size_of(sizes, @items)
 }
 
-pub fn Load.new(item_count: Size) -> Load {
-  claim result.item_count() == item_count and result.items.is_empty() and result.size == 0
+pub fn Load.new(header: [Size], sizes: [Size]) -> Load {
+  var is_held = List.filled(sizes.size, false), size: i128 = 0
+  for item in header {
+    is_held[item] = true
+    size += sizes[item]
+  }
 
-  Load { items: [], is_held: List.filled(item_count, false), size: 0 }
+  Load { items: header, is_held, size, header_count: header.size, header_size: size }
 }
 
-// It takes time in proportion to what's held, and not to the whole list.
+// Takes out all but the header, in time that grows with neither the header nor the whole list.
 pub fn Load.clear(edit self) {
   claim @item_count() == (old self).item_count() and @items.is_empty() and @size == 0
 
-  for at, item in @items {
+  for at in @header_count..@items.size {
     invariant every other, is_held in @is_held { not is_held or @items[at..].has(other) }
 
-    @is_held[item] = false
+    @is_held[@items[at]] = false
   }
 
-  @items.clear()
-  @size = 0
+  @items.truncate(@header_count)
+  @size = @header_size
 }
 
 // Adds these items and all that they lead to. It never looks past an item that's already held.

@@ -9,7 +9,7 @@
 
 part proofs/plans
 
-import ./leads { are_valid, is_closed }
+import ./leads { are_valid, follow, is_closed }
 import ./loads { Load }
 import ./relations { includes }
 import ./splits { covers, is_as_good, is_no_worse, size_of }
@@ -21,11 +21,19 @@ pub type Planner {
   owned: List<List<Size>>,
   pub readonly sizes: [Size],
   pub readonly limit: Size,
+  // The header's items and all that they lead to, in order.
+  pub readonly full_header: List<Size>,
 }
   claim are_valid(@leads) and @leads.size == @places.size == @owned.size == @sizes.size
   claim are_by_place(@owned, @places)
 
-pub fn Planner.new(leads: [List<Size>], places: [Size], sizes: [Size], limit: Size) -> Planner {
+pub fn Planner.new(
+  leads: [List<Size>],
+  places: [Size],
+  sizes: [Size],
+  limit: Size,
+  header: [Size],
+) -> Planner {
   proved require are_valid(leads) and leads.size == places.size == sizes.size
   proved require every place in places { place < places.size }
   claim never panics
@@ -35,17 +43,17 @@ pub fn Planner.new(leads: [List<Size>], places: [Size], sizes: [Size], limit: Si
   var owned = List.filled(places.size, List<Size>())
   for item, place in places { owned[place].push(item) }
 
-  Planner { leads, places, owned, sizes, limit }
+  Planner { leads, places, owned, sizes, limit, full_header: follow(leads, header) }
 }
 
-// The items whose places are in `start..end`.
-pub fn Planner.own_items(self, start: Size, end: Size) -> List<Size> {
+// The full header, and the items whose places are in `start..end`.
+pub fn Planner.header_and_own_items(self, start: Size, end: Size) -> List<Size> {
   proved require start <= end <= @places.size
   claim never panics
   claim covers(@places, result, start, end)
   claim every item in result { item < @places.size and start <= @places[item] < end }
 
-  var items = List<Size>()
+  var items = copy @full_header
   for place in start..end { items.extend(@owned[place]) }
 
   items
@@ -59,7 +67,7 @@ pub fn Planner.first_misfit(self) -> Size? {
   claim @all_fit_before(result else @places.size)
 
   // Places that fit together fit alone, so what they all need is only added up once for each file.
-  var load = Load.new(@owned.size), is_known_to_fit = List.filled(@owned.size, false)
+  var load = Load.new(@full_header, @sizes), is_known_to_fit = List.filled(@owned.size, false)
   for place, own in @owned {
     invariant @all_fit_before(place)
     invariant load.is_complete(@leads, @sizes) and load.size <= @limit
@@ -74,7 +82,7 @@ pub fn Planner.first_misfit(self) -> Size? {
 
     // What this place added is only relied on if it now fits alone.
     spec both = load.items
-    for item in load.items { is_known_to_fit[item] = true }
+    for item in load.items[load.header_count..] { is_known_to_fit[item] = true }
 
     load.clear()
     is_within = @add(edit load, place)
@@ -97,7 +105,7 @@ pub fn Planner.bounds(self, counts: [Int]) -> List<Size> {
     if @is_plan(other) { is_no_worse(counts, result, other) }
   }
 
-  var load = Load.new(@owned.size), bounds: List<Size> = [0]
+  var load = Load.new(@full_header, @sizes), bounds: List<Size> = [0]
   earliest = @earliest_bounds(edit load)
   for at in 1..earliest.size {
     invariant bounds.size == at and @is_on_course(counts, earliest, bounds)

@@ -61,3 +61,15 @@ test "a mark past the last item panics, wherever it is among the marks" {
   expect panics(() => { _ = found.plan_split(9, [1, 1], [mark, 0]) }) == (mark > 1)
   expect panics(() => { _ = found.plan_split(9, [1, 1], [0, mark]) }) == (mark > 1)
 }
+
+test "a header's item past the last panics, wherever it is in the header" {
+  found = ties("- - -")
+  item = each(2, 3, far)
+  header: List<Size> = each([item], [item, 0], [0, item])
+  expect panics(() => { _ = found.plan_split(9, [1, 1, 1], header: header) }) == (item > 2)
+}
+
+test "an empty list has no item 0 for a header" {
+  found = ties("")
+  expect panics(() => { _ = found.plan_split(9, [], header: [0]) })
+}

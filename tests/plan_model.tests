@@ -10,16 +10,23 @@ pub fn outcome<K: Key + Copy + Owned>(
   limit: Size,
   sizes: [Size],
   marks: [Size],
+  header: [Size] = [],
 ) -> Outcome {
-  files = ties.plan_split(limit, sizes, marks) catch refusal { return :refused(refusal) }
+  files = ties.plan_split(limit, sizes, marks, header) catch refusal { return :refused(refusal) }
   :planned(files)
 }
 
-pub fn best_plan(model: Model, limit: Size, sizes: [Size], marks: [Size]) -> Outcome {
+pub fn best_plan(
+  model: Model,
+  limit: Size,
+  sizes: [Size],
+  marks: [Size],
+  header: [Size] = [],
+) -> Outcome {
   count = model.items.size
   places = places_in(model, marks)
   for place in 0..count {
-    alone = file_for(model, places, sizes, Span { start: place, end: place + 1 })
+    alone = file_for(model, places, sizes, header, Span { start: place, end: place + 1 })
     if alone.size > limit { return :refused(TooLarge { place, items: alone.items }) }
   }
 
@@ -28,7 +35,7 @@ pub fn best_plan(model: Model, limit: Size, sizes: [Size], marks: [Size]) -> Out
   for start in reverse 0..count {
     var plans = List<List<File>>()
     for end in start + 1..=count {
-      first = file_for(model, places, sizes, Span { start, end })
+      first = file_for(model, places, sizes, header, Span { start, end })
       if first.size <= limit { plans.push([first] + best[end]) }
     }
 
@@ -56,10 +63,10 @@ fn places_in(model: Model, marks: [Size]) -> List<Size> {
   places
 }
 
-fn file_for(model: Model, places: [Size], sizes: [Size], stretch: Span) -> File {
+fn file_for(model: Model, places: [Size], sizes: [Size], header: [Size], stretch: Span) -> File {
   all: List<Size> = List.filled_by(places.size, item => item)
   own = all.filter(item => stretch.start <= places[item] < stretch.end)
-  items = model.with_needs(own)
+  items = model.with_needs(own + header)
   repeats = items.filter(item => not own.has(item))
   File { stretch, items, repeats, size: items.sum(item => sizes[item]) }
 }

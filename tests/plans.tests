@@ -6,14 +6,14 @@ import ./plan_model { best_plan, outcome }
 
 const largest = 1 << 56
 
-fn file(start: Size, end: Size, items: [Size], repeats: [Size], size: Size) -> File {
+pub fn file(start: Size, end: Size, items: [Size], repeats: [Size], size: Size) -> File {
   File { stretch: Span { start, end }, items, repeats, size }
 }
 
 // Plans a list whose items all have size 1.
-fn plan(list: Str, limit: Size, marks: [Size] = []) -> List<File> {
+pub fn plan(list: Str, limit: Size, marks: [Size] = [], header: [Size] = []) -> List<File> {
   found = ties(list)
-  found.plan_split(limit, List.filled(found.size, 1), marks)
+  found.plan_split(limit, List.filled(found.size, 1), marks, header)
 }
 
 test "a file may be exactly at the limit, and its repeats count" {
@@ -100,13 +100,13 @@ test "marks may be out of order or have repeats" {
   expect plan("=a =b =a =b", 2, [3, 0, 3]) == [file(0, 3, [0, 2], [], 2), file(3, 4, [1, 3], [], 2)]
 }
 
-type Picks = [u8; 14]
+pub type Picks = [u8; 14]
 
-fn sizes_for(count: Size, picks: Picks) -> List<Size> {
+pub fn sizes_for(count: Size, picks: Picks) -> List<Size> {
   List.filled_by(count, item => (Int(picks[item]) + 1) % 4)
 }
 
-fn marks_for(count: Size, picks: [u8]) -> List<Size> {
+pub fn positions_for(count: Size, picks: [u8]) -> List<Size> {
   if count == 0 { [] } else { picks.first_items(3).map(pick => Int(pick) % count) }
 }
 
@@ -117,7 +117,7 @@ test "a plan is the best of all plans, at every limit" (
 ) {
   (found, model) = ties_and_model(lines)
   sizes = sizes_for(lines.size, picks)
-  marks = each([], marks_for(lines.size, marked))
+  marks = each([], positions_for(lines.size, marked))
   for limit in 0..=sizes.sum() {
     expect outcome(found, limit, sizes, marks) == best_plan(model, limit, sizes, marks)
   }
@@ -130,7 +130,7 @@ test "no item is lost or replayed twice, and each file reads as it did in the li
 ) {
   (found, model) = ties_and_model(lines)
   sizes = sizes_for(lines.size, picks)
-  marks = marks_for(lines.size, marked)
+  marks = positions_for(lines.size, marked)
   for limit in 0..=sizes.sum() {
     :planned(files) = outcome(found, limit, sizes, marks) else continue
     for item in 0..lines.size {

@@ -1,0 +1,91 @@
+import cleancuts { TooLarge }
+import ./model { Lines, ties_and_model }
+import ./notation { ties }
+import ./plan_model { best_plan, outcome }
+import ./plans { Picks, file, positions_for, plan, sizes_for }
+
+test "every file holds the header, and it counts toward the limit" {
+  expect plan("- - - - -", 3, header: [0])
+    == [file(0, 3, [0, 1, 2], [], 3), file(3, 5, [0, 3, 4], [0], 3)]
+  expect plan("- - - - -", 2, header: [0]) == [
+    file(0, 2, [0, 1], [], 2),
+    file(2, 3, [0, 2], [0], 2),
+    file(3, 4, [0, 3], [0], 2),
+    file(4, 5, [0, 4], [0], 2),
+  ]
+}
+
+test "every file holds what the header needs" {
+  expect plan("+x ?x - - -", 4, header: [1])
+    == [file(0, 4, [0, 1, 2, 3], [], 4), file(4, 5, [0, 1, 4], [0, 1], 3)]
+}
+
+test "a header from later in the list keeps its place" {
+  expect plan("- - - -", 3, header: [3])
+    == [file(0, 2, [0, 1, 3], [3], 3), file(2, 4, [2, 3], [], 2)]
+}
+
+test "a header that a file needs anyway counts once" {
+  expect plan("+x ?x ?x ?x", 3, header: each([], [0]))
+    == [file(0, 3, [0, 1, 2], [], 3), file(3, 4, [0, 3], [0], 2)]
+}
+
+test "a header may be out of order or have repeats" {
+  expect plan("- - - - - -", 4, header: [3, 0, 3])
+    == [file(0, 4, [0, 1, 2, 3], [], 4), file(4, 6, [0, 3, 4, 5], [0, 3], 4)]
+}
+
+test "a refusal names the earliest place that doesn't fit with the header, and the items of both" {
+  expect ties("- - - -").plan_split(8, [5, 1, 4, 1], header: [0]) fails TooLarge {
+    place: 2,
+    items: [0, 2],
+  }
+
+  expect ties("- - -").plan_split(8, [1, 1, 9], header: [2]) fails TooLarge {
+    place: 0,
+    items: [0, 2],
+  }
+}
+
+test "an empty list with an empty header has no files" { expect plan("", 0, header: []).is_empty() }
+
+test "a header adds no keys to a cut" {
+  // If the header carried x across every gap, gap 4 would be as good as gap 2, and later.
+  expect plan("- - +x ?x ?x", 4, header: [2])
+    == [file(0, 2, [0, 1, 2], [2], 3), file(2, 5, [2, 3, 4], [], 3)]
+}
+
+test "a once-only transaction may use the header, and is moved as usual" {
+  expect plan("+x =a,?x - - =a", 3, [1], header: [0])
+    == [file(0, 4, [0, 2, 3], [], 3), file(4, 5, [0, 1, 4], [0], 3)]
+}
+
+test "a header that's too large by itself is refused at place 0, even if that has no items" {
+  expect ties("=a =a -").plan_split(8, [1, 1, 9], [0], header: [2]) fails TooLarge {
+    place: 0,
+    items: [2],
+  }
+}
+
+test "a header of the largest sizes doesn't overflow" {
+  largest = 1 << 56
+  all: List<Size> = List.filled_by(1000, item => item)
+  expect outcome(ties("- ".repeat(1000)), largest, List.filled(1000, largest), [], all)
+    == :refused(TooLarge { place: 0, items: all })
+}
+
+test "a plan with a header is the best of all plans, at every limit" (
+  lines: Lines,
+  picks: Picks,
+  marked: List<u8>,
+  named: List<u8>,
+) {
+  (found, model) = ties_and_model(lines)
+  sizes = sizes_for(lines.size, picks)
+  marks = each([], positions_for(lines.size, marked))
+  header = positions_for(lines.size, named)
+  for limit in 0..=sizes.sum() {
+    expect outcome(found, limit, sizes, marks, header)
+      == best_plan(model, limit, sizes, marks, header)
+  }
+}
