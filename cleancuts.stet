@@ -60,7 +60,7 @@ pub data File {
 }
 
 // Why there's no plan: the items of this place and the header, with all that they need, are over
-// the limit.
+// the limit. If a once-only header allows only one file, they may include the earlier places' too.
 pub data TooLarge { place: Size, items: List<Size> }
 
 // It leaves out the items, since there may be millions.
@@ -365,7 +365,8 @@ pub fn Ties.best_cut(self, wanted: Size, reach: Size) -> Cut<K>? {
 // related form a group, and all take the place of its last item. Any other item's place is its own
 // position.
 //
-// Every file also holds the items in `header` and all that they need. They keep their places.
+// Every file also holds the items in `header` and all that they need. They keep their places. If
+// one of them is once-only, it still isn't repeated, so the list has to fit in one file.
 pub fn Ties.plan_split(
   self,
   limit: Size,
@@ -419,6 +420,11 @@ pub fn Ties.plan_split(
     fail TooLarge { place, items: @items_for(planner, place, place + 1) }
   }
 
+  // A second file would have to repeat a once-only item, or else go without part of the header.
+  if has_any(planner.full_header, once_only) and planner.first_overflow() is some(place) {
+    fail TooLarge { place, items: @items_for(planner, 0, place + 1) }
+  }
+
   bounds = planner.bounds(@gaps.counts)
   files = List.filled_by(bounds.size - 1, at => {
     @file_for(planner, Span { start: bounds[at], end: bounds[at + 1] })
@@ -433,6 +439,11 @@ pub fn Ties.plan_split(
   }
 
   files
+}
+
+fn has_any(items: [Size], wanted: [Size]) -> Bool {
+  held = Set.of(items)
+  wanted.any(item => held.has(item))
 }
 
 fn Ties.file_for(self, planner: Planner, stretch: Span) -> File {

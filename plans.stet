@@ -94,6 +94,13 @@ pub fn Planner.first_misfit(self) -> Size? {
   none
 }
 
+// Finds the place at which a single file for the whole list would go over the limit.
+pub fn Planner.first_overflow(self) -> Size? {
+  var load = Load.new(@full_header, @sizes)
+  end = @latest_end(edit load, 0)
+  if end < @owned.size { end } else { none }
+}
+
 // Returns the gaps at which the files start and end, from 0 to the list's size. `counts` says how
 // many keys each gap carries.
 pub fn Planner.bounds(self, counts: [Int]) -> List<Size> {

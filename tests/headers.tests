@@ -74,6 +74,22 @@ test "a header of the largest sizes doesn't overflow" {
     == :refused(TooLarge { place: 0, items: all })
 }
 
+test "a once-only header is planned as usual if the list fits in one file" {
+  expect plan("+x ?x - -", 4, [0], header: [each(0, 1)]) == [file(0, 4, [0, 1, 2, 3], [], 4)]
+}
+
+test "a header that's marked, or needs a marked item, is refused rather than repeated" {
+  expect plan("- - - - -", 3, [0], header: [0]) fails TooLarge { place: 3, items: [0, 1, 2, 3] }
+  expect plan("- - - +x ?x", 3, [3], header: [4]) fails TooLarge { place: 1, items: [0, 1, 3, 4] }
+}
+
+test "a place that doesn't fit alone is named first, even if the header is once-only" {
+  expect ties("- - - -").plan_split(2, [1, 1, 1, 2], [0], header: [0]) fails TooLarge {
+    place: 3,
+    items: [0, 3],
+  }
+}
+
 test "a plan with a header is the best of all plans, at every limit" (
   lines: Lines,
   picks: Picks,

@@ -30,6 +30,14 @@ pub fn best_plan(
     if alone.size > limit { return :refused(TooLarge { place, items: alone.items }) }
   }
 
+  // A once-only item can't be in two files, so a header that has one allows no cut.
+  if model.with_needs(header).any(item => marks.has(item)) {
+    for place in 0..count {
+      so_far = file_for(model, places, sizes, header, Span { start: 0, end: place + 1 })
+      if so_far.size > limit { return :refused(TooLarge { place, items: so_far.items }) }
+    }
+  }
+
   // For each gap, the best files for the rest of the list.
   var best = List.filled(count + 1, List<File>())
   for start in reverse 0..count {

@@ -127,12 +127,14 @@ test "no item is lost or replayed twice, and each file reads as it did in the li
   lines: Lines,
   picks: Picks,
   marked: List<u8>,
+  named: List<u8>,
 ) {
   (found, model) = ties_and_model(lines)
   sizes = sizes_for(lines.size, picks)
   marks = positions_for(lines.size, marked)
+  header = each([], positions_for(lines.size, named))
   for limit in 0..=sizes.sum() {
-    :planned(files) = outcome(found, limit, sizes, marks) else continue
+    :planned(files) = outcome(found, limit, sizes, marks, header) else continue
     for item in 0..lines.size {
       holders = files.filter(part => part.items.has(item))
       expect holders.count(holder => not holder.repeats.has(item)) == 1
@@ -140,6 +142,7 @@ test "no item is lost or replayed twice, and each file reads as it did in the li
     }
 
     for held in files.map(part => part.items) {
+      expect header.all(item => held.has(item))
       expect held.sum(item => sizes[item]) <= limit
       expect needs_afresh(lines, held) == needs_in_list(model, held)
     }
