@@ -20,15 +20,23 @@ fn numbers(start: Size, end: Size) -> List<Size> { List.filled_by(end - start, n
 
 fn ones() -> List<Size> { List.filled(size, 1) }
 
-fn planned(name: Str, ties: Ties<Text>, limit: Size, marks: [Size] = []) -> List<File> {
+fn planned(
+  name: Str,
+  ties: Ties<Text>,
+  limit: Size,
+  marks: [Size] = [],
+  header: [Size] = [],
+) -> List<File> {
   start = Clock.monotonic()
-  files = ties.plan_split(limit, ones(), marks)
+  files = ties.plan_split(limit, ones(), marks, header)
   Console.print("{name}: {files.size} files in {(Clock.monotonic() - start).ms()} ms")
   check("{name}: within the limit", files.all(file => file.size == file.items.size <= limit))
   check(
     "{name}: each is owned once",
     files.sum(file => file.items.size - file.repeats.size) == size,
   )
+  named = Set.of(header).keys()
+  check("{name}: each has the header", files.all(file => named.all(item => file.items.has(item))))
   files
 }
 
@@ -38,9 +46,10 @@ fn refused(
   limit: Size,
   sizes: [Size],
   marks: [Size] = [],
+  header: [Size] = [],
 ) -> TooLarge {
   start = Clock.monotonic()
-  _ = ties.plan_split(limit, sizes, marks) catch refusal {
+  _ = ties.plan_split(limit, sizes, marks, header) catch refusal {
     Console.print("{name}: refused in {(Clock.monotonic() - start).ms()} ms")
     return refusal
   }
@@ -63,6 +72,23 @@ fn busy_log() {
   files = planned("a log, marked", ties, 10, marks)
   check("two transactions to a file", files.size == 10 + (size - 100) / 8 + 1)
   check("only tables are repeated", files.all(file => file.repeats.all(item => item < 100)))
+
+  header = numbers(0, 3)
+  check("ten files", planned("a log with a header", ties, 100_200, header: header).size == 10)
+  check("many files", planned("a log with a header", ties, 27, header: header).size > 100_000)
+  check(
+    "many files",
+    planned("a log with a header, marked", ties, 13, marks, header).size > 100_000,
+  )
+
+  again: List<Size> = List.filled(size, 0)
+  check(
+    "many files",
+    planned("one line named a million times", ties, 25, header: again).size > 100_000,
+  )
+
+  refusal = refused("a once-only header", ties, 100_200, ones(), marks, header: [size - 1])
+  check("refused where the one file is full", 100_000 < refusal.place < 100_300)
 }
 
 fn one_transaction() {
@@ -88,6 +114,17 @@ fn late_refusal() {
   }
 }
 
+// A header of one line needs half the list, and leaves room for just one other line in each file.
+fn header_with_many_needs() {
+  ties = ties_of(item => if item % 2 == 0 { Keys { shares: ["all"] } } else { Keys {} })
+  check("one file", planned("a header with many needs", ties, size, header: [0]).size == 1)
+
+  var sizes = ones()
+  sizes[size - 1] = 2
+  refusal = refused("a header with many needs", ties, size / 2 + 1, sizes, header: [0])
+  check("the last line is named", refusal.place == size - 1 and refusal.items.size == size / 2 + 1)
+}
+
 fn chain_of_definitions() {
   ties = ties_of(_ => Keys { uses: ["x"], introduces: ["x"] })
   check("one file", planned("a chain", ties, size).size == 1)
@@ -109,6 +146,7 @@ fn main() {
   busy_log()
   one_transaction()
   late_refusal()
+  header_with_many_needs()
   chain_of_definitions()
   large_header()
 }
