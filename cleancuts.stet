@@ -14,7 +14,7 @@ import ./lives {
   Lives, broken_is_crossed, crossed_is_broken, lives_are_in_order, unprovided_are_missing,
 }
 import ./places { all_but, are_partners, is_joined, last_of_groups, leads_to_mark, partners_of }
-import ./plans { Planner, misfit_stops_every_plan, part_is_no_larger }
+import ./plans { Planner, misfit_stops_every_plan, overflow_needs_a_cut, part_is_no_larger }
 import ./relations {
   Mention, breaks_nothing, includes, is_broken, is_forced, is_live_first, is_mentioned_first,
   is_missing, key_crosses, mentions_by, needs, stands_alone,
@@ -380,15 +380,20 @@ pub fn Ties.plan_split(
   claim never panics
   claim terminates
 
-  spec split = Split { mentions: @mentions(), places: @places(once_only), sizes, limit }
+  spec split = Split { mentions: @mentions(), places: @places(once_only), sizes, limit, header }
+  spec is_header_once_only = any item in header { is_once_only(@mentions(), once_only, item) }
 
-  // It's refused only if there's no plan, and then at the earliest place that doesn't fit.
+  // It's refused only if there's no plan, apart from any that would repeat a once-only header.
+  claim if fails {
+    every bounds: List<Size> {
+      not split.is_plan(bounds) or (is_header_once_only and bounds.size > 2)
+    }
+  }
+
+  // It names the earliest place that doesn't fit alone, or else the earliest that doesn't fit in
+  // the one file that such a header allows.
   claim if fails refusal {
-    (every bounds: List<Size> { not split.is_plan(bounds) })
-      and refusal.place < @size
-      and not split.fits(refusal.place, refusal.place + 1)
-      and (every place in 0..refusal.place { split.fits(place, place + 1) })
-      and split.are_items_for(refusal.items, refusal.place, refusal.place + 1)
+    is_first_misfit(split, refusal) or (is_header_once_only and is_first_overflow(split, refusal))
   }
 
   claim if succeeds { split.is_plan(bounds_of(result)) }
@@ -396,6 +401,11 @@ pub fn Ties.plan_split(
     every at, file in result {
       file.stretch.start == bounds_of(result)[at] and is_right(split, file)
     }
+  }
+
+  // Every file has the header.
+  claim if succeeds {
+    every file in result { includes(file.items, header) }
   }
 
   claim if succeeds {
@@ -420,8 +430,11 @@ pub fn Ties.plan_split(
     fail TooLarge { place, items: @items_for(planner, place, place + 1) }
   }
 
+  proof full_header_has_mark(self, planner, once_only)
+
   // A second file would have to repeat a once-only item, or else go without part of the header.
   if has_any(planner.full_header, once_only) and planner.first_overflow() is some(place) {
+    proof overflow_needs_a_cut(planner, place)
     fail TooLarge { place, items: @items_for(planner, 0, place + 1) }
   }
 
@@ -431,6 +444,10 @@ pub fn Ties.plan_split(
   })
 
   prove bounds_of(files) == bounds
+  prove if is_header_once_only { files.size <= 1 } by {
+    if @size > 0 { prove planner.is_plan([0, @size]) }
+  }
+
   prove every item in 0..@size {
     (any file in files { file.owns(item) })
       and has_no_second_home(files, item, is_once_only(@mentions(), once_only, item))
@@ -442,6 +459,9 @@ pub fn Ties.plan_split(
 }
 
 fn has_any(items: [Size], wanted: [Size]) -> Bool {
+  claim never panics
+  claim result == any item in wanted { items.has(item) }
+
   held = Set.of(items)
   wanted.any(item => held.has(item))
 }
@@ -522,6 +542,22 @@ spec fn is_right<K: Key + Copy + Owned>(split: Split<K>, file: File) -> Bool {
     })
     and file.size == size_of(split.sizes, file.items)
     and file.size <= split.limit
+}
+
+spec fn is_first_misfit<K: Key + Copy + Owned>(split: Split<K>, refusal: TooLarge) -> Bool {
+  refusal.place < split.places.size
+    and not split.fits(refusal.place, refusal.place + 1)
+    and (every place in 0..refusal.place { split.fits(place, place + 1) })
+    and split.are_items_for(refusal.items, refusal.place, refusal.place + 1)
+}
+
+// Whether each place fits alone, and this is the first that doesn't fit with all those before it.
+spec fn is_first_overflow<K: Key + Copy + Owned>(split: Split<K>, refusal: TooLarge) -> Bool {
+  refusal.place < split.places.size
+    and (every place in 0..split.places.size { split.fits(place, place + 1) })
+    and split.fits(0, refusal.place)
+    and not split.fits(0, refusal.place + 1)
+    and split.are_items_for(refusal.items, 0, refusal.place + 1)
 }
 
 spec fn File.owns(self, item: Size) -> Bool { @items.has(item) and not @repeats.has(item) }

@@ -1,5 +1,6 @@
 // Keeps the size of a file as items are added to its header, each with all that it leads to.
 
+import ./gaps { is_rising }
 import ./leads { are_valid, is_closed }
 import ./relations { includes }
 import ./splits { size_of }
@@ -13,11 +14,12 @@ pub type Load {
   pub readonly size: i128,
   // How many of the items are the header's, and the sum of their sizes.
   pub readonly header_count: Size,
-  header_size: i128,
+  pub readonly header_size: i128,
 }
   claim @items.all_distinct(item => item) and every item in @items { item < @is_held.size }
   claim every item, is_held in @is_held { is_held == @items.has(item) }
   claim 0 <= @size <= @items.size * (1 << 56)
+  claim @header_count <= @items.size and 0 <= @header_size <= @header_count * (1 << 56)
 
 pub spec fn Load.item_count(self) -> Int { @is_held.size }
 
@@ -26,9 +28,32 @@ pub spec fn Load.is_complete(self, leads: [List<Size>], sizes: [Size]) -> Bool {
   @item_count() == leads.size and is_closed(leads, @items) and @size == size_of(sizes, @items)
 }
 
+// Whether this is what would be left if it were cleared.
+pub spec fn Load.has_header(self, header: [Size], sizes: [Size]) -> Bool {
+  @item_count() == sizes.size
+    and @items[..@header_count] == header
+    and @header_size == size_of(sizes, header)
+}
+
+// Whether it has the header that another one had.
+pub spec fn Load.keeps_header(self, before: Load) -> Bool {
+  @items[..@header_count] == before.items[..before.header_count]
+    and @header_size == before.header_size
+}
+
 pub fn Load.new(header: [Size], sizes: [Size]) -> Load {
+  proved require is_rising(header) and every item in header { item < sizes.size }
+  claim never panics
+  claim result.has_header(header, sizes)
+    and result.items == header
+    and result.size == size_of(sizes, header)
+
   var is_held = List.filled(sizes.size, false), size: i128 = 0
-  for item in header {
+  for at, item in header {
+    invariant size == size_of(sizes, header[..at]) and 0 <= size <= at * (1 << 56)
+    invariant is_held.size == sizes.size
+      and every other, is_set in is_held { is_set == header[..at].has(other) }
+
     is_held[item] = true
     size += sizes[item]
   }
@@ -38,10 +63,13 @@ pub fn Load.new(header: [Size], sizes: [Size]) -> Load {
 
 // Takes out all but the header, in time that grows with neither the header nor the whole list.
 pub fn Load.clear(edit self) {
-  claim @item_count() == (old self).item_count() and @items.is_empty() and @size == 0
+  claim @item_count() == (old self).item_count() and @keeps_header(old self)
+  claim @items.size == @header_count and @size == @header_size
 
   for at in @header_count..@items.size {
-    invariant every other, is_held in @is_held { not is_held or @items[at..].has(other) }
+    invariant every other, is_held in @is_held {
+      is_held == (@items[..@header_count].has(other) or @items[at..].has(other))
+    }
 
     @is_held[@items[at]] = false
   }
@@ -57,7 +85,7 @@ pub fn Load.add(edit self, added: [Size], leads: [List<Size>], sizes: [Size]) {
   claim never panics
   claim terminates
   claim @is_complete(leads, sizes) and includes(@items, old @items) and includes(@items, added)
-  claim adds_only_needs(leads, old @items, added, @items)
+  claim adds_only_needs(leads, old @items, added, @items) and @keeps_header(old self)
 
   var next = @items.size
   @hold(added, sizes)
@@ -65,7 +93,7 @@ pub fn Load.add(edit self, added: [Size], leads: [List<Size>], sizes: [Size]) {
     decreases leads.size - next
     invariant includes(@items, old @items) and includes(@items, added)
     invariant every at in 0..next { includes(@items, leads[@items[at]]) }
-    invariant adds_only_needs(leads, old @items, added, @items)
+    invariant adds_only_needs(leads, old @items, added, @items) and @keeps_header(old self)
 
     @hold(leads[@items[next]], sizes)
     next += 1
@@ -92,7 +120,7 @@ fn Load.hold(edit self, added: [Size], sizes: [Size]) {
   proved require every item in added { item < sizes.size }
   claim never panics
   claim sizes.size == @item_count() and @size == size_of(sizes, @items)
-  claim (old @items).is_prefix_of(@items)
+  claim (old @items).is_prefix_of(@items) and @keeps_header(old self)
   claim every item: Size {
     @items.has(item) == ((old @items).has(item) or added.has(item))
   }

@@ -9,7 +9,8 @@
 
 part proofs/plans
 
-import ./leads { are_valid, follow, is_closed }
+import ./gaps { is_rising }
+import ./leads { are_valid, follow, is_closed, is_reached }
 import ./loads { Load }
 import ./relations { includes }
 import ./splits { covers, is_as_good, is_no_worse, size_of }
@@ -21,11 +22,16 @@ pub type Planner {
   owned: List<List<Size>>,
   pub readonly sizes: [Size],
   pub readonly limit: Size,
+  pub readonly header: ProofOnly<List<Size>>,
   // The header's items and all that they lead to, in order.
   pub readonly full_header: List<Size>,
 }
   claim are_valid(@leads) and @leads.size == @places.size == @owned.size == @sizes.size
   claim are_by_place(@owned, @places)
+  claim is_rising(@full_header)
+    and includes(@full_header, @header)
+    and is_closed(@leads, @full_header)
+  claim every item in @full_header { item < @leads.size and is_reached(@leads, @header, item) }
 
 pub fn Planner.new(
   leads: [List<Size>],
@@ -36,22 +42,33 @@ pub fn Planner.new(
 ) -> Planner {
   proved require are_valid(leads) and leads.size == places.size == sizes.size
   proved require every place in places { place < places.size }
+  proved require every item in header { item < places.size }
   claim never panics
   claim result.leads == leads and result.places == places
-  claim result.sizes == sizes and result.limit == limit
+  claim result.sizes == sizes and result.limit == limit and result.header == header
 
   var owned = List.filled(places.size, List<Size>())
   for item, place in places { owned[place].push(item) }
 
-  Planner { leads, places, owned, sizes, limit, full_header: follow(leads, header) }
+  Planner {
+    leads,
+    places,
+    owned,
+    sizes,
+    limit,
+    header: proof_only(header),
+    full_header: follow(leads, header),
+  }
 }
 
 // The full header, and the items whose places are in `start..end`.
 pub fn Planner.header_and_own_items(self, start: Size, end: Size) -> List<Size> {
   proved require start <= end <= @places.size
   claim never panics
-  claim covers(@places, result, start, end)
-  claim every item in result { item < @places.size and start <= @places[item] < end }
+  claim covers(@places, result, start, end) and includes(result, @full_header)
+  claim every item in result {
+    item < @places.size and (@full_header.has(item) or start <= @places[item] < end)
+  }
 
   var items = copy @full_header
   for place in start..end { items.extend(@owned[place]) }
@@ -70,7 +87,8 @@ pub fn Planner.first_misfit(self) -> Size? {
   var load = Load.new(@full_header, @sizes), is_known_to_fit = List.filled(@owned.size, false)
   for place, own in @owned {
     invariant @all_fit_before(place)
-    invariant load.is_complete(@leads, @sizes) and load.size <= @limit
+    invariant load.is_complete(@leads, @sizes) and load.has_header(@full_header, @sizes)
+    invariant load.size <= @limit or load.items == @full_header
     invariant is_known_to_fit.size == @owned.size
     invariant every item, is_known in is_known_to_fit { not is_known or @item_fits(item) }
 
@@ -96,6 +114,15 @@ pub fn Planner.first_misfit(self) -> Size? {
 
 // Finds the place at which a single file for the whole list would go over the limit.
 pub fn Planner.first_overflow(self) -> Size? {
+  proved require @all_fit_before(@places.size)
+  claim never panics
+  claim terminates
+  claim if result is some(place) {
+    place < @places.size and @fits(0, place) and not @fits(0, place + 1)
+  } else {
+    @places.is_empty() or @fits(0, @places.size)
+  }
+
   var load = Load.new(@full_header, @sizes)
   end = @latest_end(edit load, 0)
   if end < @owned.size { end } else { none }
@@ -135,10 +162,10 @@ pub fn Planner.bounds(self, counts: [Int]) -> List<Size> {
 
 // The bounds of the plan that fills each file from the back.
 fn Planner.earliest_bounds(self, edit load: Load) -> List<Size> {
-  proved require load.item_count() == @places.size and @all_fit_before(@places.size)
+  proved require load.has_header(@full_header, @sizes) and @all_fit_before(@places.size)
   claim never panics
   claim terminates
-  claim load.item_count() == @places.size and @are_earliest(result)
+  claim load.has_header(@full_header, @sizes) and @are_earliest(result)
 
   var start = @owned.size, bounds: List<Size> = [start]
   while start > 0 {
@@ -154,11 +181,11 @@ fn Planner.earliest_bounds(self, edit load: Load) -> List<Size> {
 }
 
 fn Planner.earliest_start(self, edit load: Load, end: Size) -> Size {
-  proved require load.item_count() == @places.size and @all_fit_before(@places.size)
+  proved require load.has_header(@full_header, @sizes) and @all_fit_before(@places.size)
   proved require 0 < end <= @places.size
   claim never panics
   claim terminates
-  claim load.item_count() == @places.size and @is_earliest_start(result, end)
+  claim load.has_header(@full_header, @sizes) and @is_earliest_start(result, end)
 
   load.clear()
   for place in reverse 0..end {
@@ -173,13 +200,15 @@ fn Planner.earliest_start(self, edit load: Load, end: Size) -> Size {
 }
 
 fn Planner.latest_end(self, edit load: Load, start: Size) -> Size {
-  proved require load.item_count() == @places.size and start <= @places.size
+  proved require load.has_header(@full_header, @sizes) and start <= @places.size
+  proved require @all_fit_before(@places.size)
   claim never panics
   claim terminates
-  claim load.item_count() == @places.size and @is_latest_end(start, result)
+  claim load.has_header(@full_header, @sizes) and @is_latest_end(start, result)
 
   load.clear()
   proof load_decides(self, load, start, start)
+  proof shorter_fits(self, 0, 1, 0, 0)
   for place in start..@owned.size {
     invariant @is_load_for(load, start, place) and @fits(start, place)
 
@@ -196,7 +225,9 @@ fn Planner.add(self, edit load: Load, place: Size) -> Bool {
   proved require load.is_complete(@leads, @sizes) and place < @places.size
   claim never panics
   claim terminates
-  claim result == (load.size <= @limit) and load.is_complete(@leads, @sizes)
+  claim result == (load.size <= @limit)
+    and load.is_complete(@leads, @sizes)
+    and load.keeps_header(old load)
   claim includes(load.items, old load.items) and covers(@places, load.items, place, place + 1)
   claim @adds_only_needs(old load.items, place, load.items)
 
@@ -227,7 +258,10 @@ pub spec fn Planner.fits(self, start: Int, end: Int) -> Bool {
 }
 
 pub spec fn Planner.can_be_file(self, file: [Size], start: Int, end: Int) -> Bool {
-  covers(@places, file, start, end) and is_closed(@leads, file) and size_of(@sizes, file) <= @limit
+  covers(@places, file, start, end)
+    and includes(file, @full_header)
+    and is_closed(@leads, file)
+    and size_of(@sizes, file) <= @limit
 }
 
 pub spec fn Planner.all_fit_before(self, end: Int) -> Bool {

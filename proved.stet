@@ -15,22 +15,24 @@ pub fn text_calls_answer(
   items: [Keys<Text>],
   selection: Span,
   picks: [Size],
+  header: [Size],
   sizes: [Size],
   wanted: Size,
   reach: Size,
 ) {
-  calls_answer(items, selection, picks, sizes, wanted, reach)
+  calls_answer(items, selection, picks, header, sizes, wanted, reach)
 }
 
 pub fn int_calls_answer(
   items: [Keys<Int>],
   selection: Span,
   picks: [Size],
+  header: [Size],
   sizes: [Size],
   wanted: Size,
   reach: Size,
 ) {
-  calls_answer(items, selection, picks, sizes, wanted, reach)
+  calls_answer(items, selection, picks, header, sizes, wanted, reach)
 }
 
 // It's enough for a position to be in the caller's own list, so no call asks more than README.md
@@ -39,6 +41,7 @@ fn calls_answer<K: Key + Copy + Owned>(
   items: [Keys<K>],
   selection: Span,
   picks: [Size],
+  header: [Size],
   sizes: [Size],
   wanted: Size,
   reach: Size,
@@ -53,8 +56,10 @@ fn calls_answer<K: Key + Copy + Owned>(
   _ = ties.missing_keys()
   if selection.end <= items.size { _ = ties.widen(selection) }
   if picks.all(item => item < items.size) { _ = ties.with_needs(picks) }
-  if picks.all(item => item < items.size) and sizes.size == items.size {
-    _ = ties.plan_split(limit: wanted, sizes, once_only: picks) catch _ {}
+  if picks.all(item => item < items.size)
+      and header.all(item => item < items.size)
+      and sizes.size == items.size {
+    _ = ties.plan_split(limit: wanted, sizes, once_only: picks, header) catch _ {}
   }
 
   if wanted <= items.size {
@@ -110,13 +115,15 @@ pub fn planned_file_means_the_same(
   limit: Size,
   sizes: [Size],
   marks: [Size],
+  header: [Size],
   at: Size,
 ) -> ProofOnly<Bool> {
   require sizes.size == items.size, every mark in marks { mark < items.size }
+  require every item in header { item < items.size }
   claim result
 
   whole = Ties.of(items, keys => keys)
-  files = whole.plan_split(limit, sizes, marks) catch _ { return proof_only(true) }
+  files = whole.plan_split(limit, sizes, marks, header) catch _ { return proof_only(true) }
   if at >= files.size { return proof_only(true) }
   file = files[at].items
   lines = file.map(item => items[item])

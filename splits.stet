@@ -82,18 +82,21 @@ pub spec fn is_no_worse(counts: [Int], bounds: [Size], other: [Size]) -> Bool {
     })
 }
 
-// A list to be split, with each item's place and size.
+// A list to be split, with each item's place and size, and the items that every file has to hold.
 pub spec data Split<K: Key + Copy + Owned> {
   mentions: List<Mention<K>>,
   places: List<Size>,
   sizes: List<Size>,
   limit: Int,
+  header: List<Size>,
 }
 
-// Whether any file at all could have this stretch's items, stand alone and be within the limit.
+// Whether any file at all could have this stretch's items and the header, stand alone and be within
+// the limit.
 pub spec fn Split.fits(self, start: Int, end: Int) -> Bool {
   any file: List<Size> {
     covers(@places, file, start, end)
+      and includes(file, @header)
       and stands_alone(@mentions, file)
       and size_of(@sizes, file) <= @limit
   }
@@ -109,14 +112,18 @@ pub spec fn Split.is_plan(self, bounds: [Size]) -> Bool {
     }
 }
 
-// Whether these are a stretch's own items and all that they need, in order, and nothing else.
+// Whether these are a stretch's own items, the header and all that they need, in order, and nothing
+// else.
 pub spec fn Split.are_items_for(self, items: [Size], start: Int, end: Int) -> Bool {
   is_rising(items)
     and (every item in items { item < @places.size })
     and covers(@places, items, start, end)
+    and includes(items, @header)
     and stands_alone(@mentions, items)
     and every other: List<Size> {
-      if covers(@places, other, start, end) and stands_alone(@mentions, other) {
+      if covers(@places, other, start, end)
+          and includes(other, @header)
+          and stands_alone(@mentions, other) {
         includes(other, items)
       }
     }

@@ -23,9 +23,12 @@ spec fn Planner.adds_only_needs(self, before: [Size], place: Int, after: [Size])
 // Whether a load is the smallest file for this stretch.
 spec fn Planner.is_load_for(self, load: Load, start: Int, end: Int) -> Bool {
   load.is_complete(@leads, @sizes)
+    and load.has_header(@full_header, @sizes)
     and covers(@places, load.items, start, end)
     and every other: List<Size> {
-      if covers(@places, other, start, end) and is_closed(@leads, other) {
+      if covers(@places, other, start, end)
+          and includes(other, @full_header)
+          and is_closed(@leads, other) {
         includes(other, load.items)
       }
     }
@@ -223,4 +226,11 @@ pub proof fn misfit_stops_every_plan(planner: Planner, place: Size) {
       shorter_fits(planner, bounds[at - 1], bounds[at], place, place + 1)
     }
   }
+}
+
+pub proof fn overflow_needs_a_cut(planner: Planner, place: Size) {
+  require place < planner.places.size, not planner.fits(0, place + 1)
+  claim every bounds: List<Size> { not planner.is_plan(bounds) or bounds.size > 2 }
+
+  shorter_fits(planner, 0, planner.places.size, 0, place + 1)
 }

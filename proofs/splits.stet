@@ -87,6 +87,26 @@ spec fn Ties.split_of(self, planner: Planner) -> Split<K> {
     places: planner.places,
     sizes: planner.sizes,
     limit: planner.limit,
+    header: planner.header,
+  }
+}
+
+proof fn full_header_has_mark<K: Key + Copy + Owned>(
+  ties: Ties<K>,
+  planner: Planner,
+  marks: [Size],
+) {
+  require planner.leads == ties.leads
+  claim (any mark in marks { planner.full_header.has(mark) })
+    == any item in planner.header { is_once_only(ties.mentions(), marks, item) }
+
+  mentions = ties.mentions()
+  kept = planner.full_header.filter(item => not is_once_only(mentions, marks, item))
+  if every item in planner.header { not is_once_only(mentions, marks, item) } {
+    // The full header would still stand alone without its once-only items, so it has none.
+    once_only_spreads(mentions, marks)
+    prove stands_alone(mentions, kept) and includes(kept, planner.header)
+    prove includes(kept, planner.full_header)
   }
 }
 
@@ -128,6 +148,8 @@ proof fn has_one_home<K: Key + Copy + Owned>(
 ) {
   require split.places.size <= Size.max_items()
   require are_places(split.mentions, marks, split.places), item < split.places.size
+  require files.size <= 1
+    or every each in split.header { not is_once_only(split.mentions, marks, each) }
   require split.is_plan(bounds_of(files)),
     every file in files { file.items.size <= Size.max_items() }
   require every at, file in files {
@@ -144,7 +166,7 @@ proof fn has_one_home<K: Key + Copy + Owned>(
     prove files[at - 1].owns(item)
   }
 
-  if is_once_only(split.mentions, marks, item) {
+  if files.size > 1 and is_once_only(split.mentions, marks, item) {
     prove every file in files {
       if file.items.has(item) { file.owns(item) }
     } by {
@@ -169,6 +191,7 @@ proof fn once_only_stays_home<K: Key + Copy + Owned>(
   require split.places.size <= Size.max_items()
   require are_places(split.mentions, marks, split.places)
   require split.are_items_for(items, stretch.start, stretch.end)
+  require every each in split.header { not is_once_only(split.mentions, marks, each) }
   require items.size <= Size.max_items(), items.has(item), is_once_only(split.mentions, marks, item)
   claim stretch.start <= split.places[item] < stretch.end
 
@@ -180,6 +203,7 @@ proof fn once_only_stays_home<K: Key + Copy + Owned>(
   // Each group is kept whole or not at all.
   groups_are_together(mentions, marks, split.places)
   prove stands_alone(mentions, kept) and covers(split.places, kept, stretch.start, stretch.end)
+  prove includes(kept, split.header)
 
   // The file has nothing needless, so nothing was taken out.
   prove includes(kept, items) and kept.has(item)
