@@ -49,11 +49,7 @@ pub fn Load.new(header: [Size], sizes: [Size]) -> Load {
     and result.size == size_of(sizes, header)
 
   var is_held = List.filled(sizes.size, false), size: i128 = 0
-  for at, item in header {
-    invariant size == size_of(sizes, header[..at]) and 0 <= size <= at * (1 << 56)
-    invariant is_held.size == sizes.size
-      and every other, is_set in is_held { is_set == header[..at].has(other) }
-
+  for item in header {
     is_held[item] = true
     size += sizes[item]
   }

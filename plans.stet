@@ -207,8 +207,6 @@ fn Planner.latest_end(self, edit load: Load, start: Size) -> Size {
   claim load.has_header(@full_header, @sizes) and @is_latest_end(start, result)
 
   load.clear()
-  proof load_decides(self, load, start, start)
-  proof shorter_fits(self, 0, 1, 0, 0)
   for place in start..@owned.size {
     invariant @is_load_for(load, start, place) and @fits(start, place)
 

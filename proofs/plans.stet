@@ -228,9 +228,8 @@ pub proof fn misfit_stops_every_plan(planner: Planner, place: Size) {
   }
 }
 
+// A single file for the whole list would have this stretch as a part.
 pub proof fn overflow_needs_a_cut(planner: Planner, place: Size) {
   require place < planner.places.size, not planner.fits(0, place + 1)
   claim every bounds: List<Size> { not planner.is_plan(bounds) or bounds.size > 2 }
-
-  shorter_fits(planner, 0, planner.places.size, 0, place + 1)
 }

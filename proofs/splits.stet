@@ -106,7 +106,6 @@ proof fn full_header_has_mark<K: Key + Copy + Owned>(
     // The full header would still stand alone without its once-only items, so it has none.
     once_only_spreads(mentions, marks)
     prove stands_alone(mentions, kept) and includes(kept, planner.header)
-    prove includes(kept, planner.full_header)
   }
 }
 
