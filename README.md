@@ -54,17 +54,41 @@ test "files of at most three lines" {
 owns any of its lines. A long one can be repeated in very many files, so that the plan, and the time
 and memory that it takes, grow with the square of the list.
 
+To put a few lines in every file, such as a format version or the column names, give their positions
+as the `header`. They count toward the limit, so there's nothing to add afterward.
+
+```stet
+test "every file has the version" {
+  log = ["version 2", "define x", "print x", "print x", "idle"]
+  ties = Ties.of(log, keys_of)
+  sizes: List<Size> = List.filled(log.size, 1)
+  files = ties.plan_split(limit: 3, sizes, header: [0])
+  expect files.map(file => file.items) == [[0, 1, 2], [0, 1, 3], [0, 4]]
+  expect files[2].repeats == [0]
+
+  // The version leaves no room for "print x" and its definition in a file of two lines.
+  expect ties.plan_split(limit: 2, sizes, header: [0]) fails TooLarge { place: 2, items: [0, 1, 2] }
+}
+```
+
 - **Once-only items are moved, and never repeated.** An item that needs one, directly or not, is
   once-only too. Those that are related, directly or through each other, form a group.
 - **Every item has a place.** It's the position of its group's last item, or else its own.
 - **Each File has a `stretch`** of the list, and owns the items whose places are in it. Its `items`
-  are those and all that they need, and its `repeats` are the ones that it doesn't own, from earlier
-  or later in the list. Both are in the list's order. Its `size` may equal the limit.
+  are those, the header's and all that they need, and its `repeats` are the ones that it doesn't
+  own, from earlier or later in the list. Both are in the list's order. Its `size` counts each item
+  once, and may equal the limit.
+- **The header's items keep their places,** so one from later in the list isn't at the top of a
+  file. They may be named in any order, or twice, and they add no keys to any cut.
 - **The plan has the fewest files possible.** Of such plans, it's the one whose first cut carries
   the fewest keys, and of equals the latest, and then likewise for each later cut. An empty list has
   no files, and missing keys don't stop a plan.
-- **It fails with `TooLarge`** if one place's items, with all that they need, are over the limit.
-  That has the earliest such `place`, and those `items` in order.
+- **It fails with `TooLarge`** if one place's items and the header, with all that they need, are
+  over the limit. That has the earliest such `place`, and those `items` in order.
+- **A once-only item isn't repeated even for the header.** If the header has one, the whole list has
+  to fit in one file. If it doesn't, though each place fits, `TooLarge` has the `place` at which
+  that file goes over the limit, and the `items` that it has by then. So keep marked items, and
+  those that need them, out of the header.
 
 Sizes and the limit are from 0 to 2^56. demo/main.stet splits a log by its bytes. Build it with
 `stet build demo/main.stet -o tmp/demo`, and run `tmp/demo`.
@@ -86,15 +110,15 @@ it can be copied and doesn't borrow. So use Text, and not Str.
 
 ## Calls
 Items are numbered from 0, and gap `g` is just before item `g`. A Span leaves out its `end`. A gap,
-an item, a mark or a selection that's outside the list is the caller's mistake, and panics, but
-`wanted` may be past the end. Sizes that don't match the list in number panic too.
+an item, a mark, a header or a selection that's outside the list is the caller's mistake, and
+panics, but `wanted` may be past the end. Sizes that don't match the list in number panic too.
 
 | Call | What it returns |
 |-|-|
 | `Ties.of(items, keys_of)` | The ties of a list. For one that isn't in memory, make a `Builder<K>.new()`, `add` each item's keys, and `finish` it. |
 | `is_clean(gap)` | Whether a cut there separates no related items |
 | `carried(gap)`, `live_count(gap)` | The keys that cross a gap, and how many there are |
-| `plan_split(limit, sizes, once_only = [])` | The fewest Files that stand alone and are within the limit |
+| `plan_split(limit, sizes, once_only = [], header = [])` | The fewest Files that stand alone, hold the header and are within the limit |
 | `pieces()` | The smallest self-contained pieces, as Spans |
 | `widen(span)` | A selection, with its ends moved out to the nearest clean cuts |
 | `with_needs(items)` | Some items and all that they need, without the items in between |
@@ -114,7 +138,8 @@ many keys tie them.
 
 `plan_split` takes time that grows with the list and with the items in its files, repeats included.
 That's under a second for a million lines with few repeats, whether they go into ten files or a
-hundred thousand. At worst, a refusal takes as long as planning the places before it would have.
+hundred thousand, and with or without a header of a few lines. What the header needs is repeated in
+every file too. At worst, a refusal takes as long as planning the places before it would have.
 
 ## What's proved
 relations.stet defines "needs" for the proofs, and splits.stet defines groups, places and plans. The
@@ -132,13 +157,16 @@ proofs reach from the Keys that you pass to the answers that you get.
   of a plan.
 - With a Cut's repeated items, each part has all that it needs, and none of them could be left out.
 - `best_gap` and `best_cut` choose as the table says, and find a gap whenever one is in reach.
-- A plan's stretches are consecutive, cover the list and aren't empty. Each file holds its own items
-  and all that they need, and nothing else. Its repeats and size are right, and it's within the
-  limit.
-- Every item is owned by exactly one file, and a once-only item appears in no other.
-- No plan has fewer files, and of those with as few, none wins by the rule for choosing cuts.
-- A plan is refused only when none exists, and then with the earliest place that doesn't fit, and
-  exactly its items and their needs.
+- A plan's stretches are consecutive, cover the list and aren't empty. Each file holds its own
+  items, the header's and all that they need, and nothing else. Its repeats and size are right, and
+  it's within the limit.
+- Every item is owned by exactly one file, and a once-only item appears in no other, whatever the
+  header.
+- No plan with that header has fewer files, and of those with as few, none wins by the rule for
+  choosing cuts.
+- A plan is refused only when none exists that repeats no once-only item. The refusal has the
+  earliest place that doesn't fit with the header, and exactly the items of both and their needs. If
+  each place fits, the header is once-only, and the refusal is as described for that above.
 - `missing_keys` has every key that's used but never introduced or shared, once, and no others, in
   the order of their first uses.
 - Naming a key again in one of an item's lists changes none of these relations or orders.
@@ -152,10 +180,10 @@ Where the proofs stop:
 - They suppose that memory doesn't run out, and don't say how long a call takes.
 
 ## What's checked at run time
-That a gap, an item, a mark or a selection is in the list, and that there's a size for each item. A
-call panics otherwise, and tests show that for each call. The build also keeps some checks of the
-package's own indexes and sums, which `stet add` counts as unproved guards. They can't fail, since a
-call is proved to answer.
+That a gap, an item, a mark, a header or a selection is in the list, and that there's a size for
+each item. A call panics otherwise, and tests show that for each call. The build also keeps some
+checks of the package's own indexes and sums, which `stet add` counts as unproved guards. They can't
+fail, since a call is proved to answer.
 
 ## What's only tested
 - Keys of types other than Text and Int.
