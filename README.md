@@ -151,10 +151,10 @@ proofs reach from the Keys that you pass to the answers that you get.
   first mentions. A key that's introduced again counts as a new one. `live_count` is its size.
 - `widen` stops at the first clean cut on each side, and leaves an empty selection as it is.
 - `with_needs` gives the smallest set that has the selection and all that it needs, in order.
-- A file made by `with_needs` means the same when it's read afresh: its items need each other, by
-  the same keys, exactly as they did in the whole list. So does a file of the items between two
-  cuts, with the first Cut's `prepend_to_second` and the second's `append_to_first`, and each file
-  of a plan.
+- When a file is read afresh, its items need each other, by the same keys, exactly as they did in
+  the whole list. That holds for each file of a plan, and for one made by `with_needs`. It also
+  holds for the items between two cuts, with the first Cut's `prepend_to_second` before them and the
+  second's `append_to_first` after them.
 - With a Cut's repeated items, each part has all that it needs, and none of them could be left out.
 - `best_gap` and `best_cut` choose as the table says, and find a gap whenever one is in reach.
 - A plan's stretches are consecutive, cover the list and aren't empty. Each file holds its own
@@ -162,11 +162,13 @@ proofs reach from the Keys that you pass to the answers that you get.
   it's within the limit.
 - Every item is owned by exactly one file, and a once-only item appears in no other, whatever the
   header.
-- No plan with that header has fewer files, and of those with as few, none wins by the rule for
-  choosing cuts.
-- A plan is refused only when none exists that repeats no once-only item. The refusal has the
-  earliest place that doesn't fit with the header, and exactly the items of both and their needs. If
-  each place fits, the header is once-only, and the refusal is as described for that above.
+- No other way to cut the list into stretches that fit with the header gives fewer files. Of those
+  that give as few, the plan's cuts are chosen as "Making several files" says.
+- A plan is refused for only two reasons:
+  - A place doesn't fit with the header. TooLarge has the earliest such place, and exactly its
+    items, the header's and all that they need.
+  - Each place fits, but the header has a once-only item and the list doesn't fit in one file.
+    TooLarge has the place at which that file goes over the limit, and its items by then.
 - `missing_keys` has every key that's used but never introduced or shared, once, and no others, in
   the order of their first uses.
 - Naming a key again in one of an item's lists changes none of these relations or orders.
@@ -177,6 +179,9 @@ Where the proofs stop:
 - They're checked for Text and Int keys. Reading afresh and naming a key again are proved for Text.
 - `Ties.of` calls your `keys_of`, which may fail, panic or never return. It's proved for a list of
   Keys, and a Builder for any Keys that you add.
+- Reading afresh supposes that each item has the same Keys in its file as it had in the list. That
+  may not be so if your `keys_of` goes by an item's position, or remembers earlier items.
+- They cover TooLarge's `place` and `items`, but not its message, which leaves out the header.
 - They suppose that memory doesn't run out, and don't say how long a call takes.
 
 ## What's checked at run time
@@ -189,8 +194,9 @@ fail, since a call is proved to answer.
 - Keys of types other than Text and Int.
 - That `keys_of` is called once for each item, in order, and that its failure reaches the caller.
 - The demo.
-- Speed, on lists of a million items (test/long_lists.stet and test/long_plans.stet), and on items
-  with thousands of keys (tests/wide.tests).
+- Speed on items with thousands of keys (tests/wide.tests).
+- Lists of a million items (test/long_lists.stet and test/long_plans.stet). Those scripts check the
+  answers and print the times, but set no limit on them. REVIEWS.md has lists that take minutes.
 
 The tests also compare the calls with a slow version that looks at every pair of items, and builds a
 file for every stretch.
