@@ -51,3 +51,47 @@ README.md or NOTES.md names or allows each of these, but they could hurt a user.
    the list and the files' items alone. Take 300 definitions, a million uses of the last, and limit
    310. If each definition uses the one before, the plan takes 2.2 s. If each uses all those before,
    the same files take 26 s.
+
+## 2027-01-09, second review, at 291378a
+No new bug was found. The code is as it was in the review above, so all that it lists is still open.
+
+### What was tried
+All of it was from programs that import the package, and looks where the first review did not.
+- 600 logs of up to 1,025 items, called from Python and compared with a new model: plans, refusals,
+  cuts, pieces, `widen`, `with_needs`, `best_gap` and missing keys. They had lost starts, reused
+  ids, odd text as keys, the same log twice, and one log inside another. All agreed.
+- Scaling the sizes and the limit by 2^42, or reordering the marks and the header, changed no cut.
+  Each of the 3,806 files fitted in one when it was planned again, and four threads that planned on
+  one Ties agreed.
+- A `keys_of` that keeps state, prints, fails or draws random numbers, and a Builder that's added to
+  after `finish`. The answers were right, and the importer's `stet release` passed.
+- Speed: long keys that differ only at their start, middle or end, sizes of 0, a million files, and
+  a million calls each of `carried`, `cut_at`, `best_cut`, `widen` and `with_needs` (about 3 s at
+  most). Ten million items were planned in under 10 s, with at most 3.4 GB.
+
+### For the owner to decide
+None of these breaks a written rule, but they could hurt a user.
+1. **Replaying a plan's files in order can bring back an old definition.** Each file stands alone,
+   as promised. But README.md talks of replaying, and doesn't warn of this.
+   - Introduces x; introduces t and uses x; introduces x; uses x; shares t. With item 1 marked and
+     limit 3, the files hold [0, 2, 3] and [0, 1, 4]. The log ends with the new x, but the files end
+     with the old.
+   - Likewise when a header's line is replaced, as column names may be. Take seven items, of which 0
+     and 3 introduce c and the rest are blank. With header [0] and limit 3, the last file holds
+     [0, 5, 6], so it has only the old names. Having the rows use c would bring in the new ones.
+2. **An importer that says `must not panic` can't be released,** though README.md says that calls
+   are proved not to panic.
+   - With that line, `Ties.of(log, keys => keys).pieces()` on a list of `Keys<Text>` is rejected by
+     `stet release`: "`of` may panic". So are `finish`, `is_clean`, `best_cut` and `plan_split`.
+   - With `must only panic explicitly`, it rejects `Ties.of(log, keys_of).is_clean(log.size)`, and
+     `log[at]` for an item of a File. A test by hand, with a `panic`, gets such a call released.
+   - With no `must` line, `claim never panics` is proved of a function that plans and indexes the
+     log. The cause may be in the toolchain, but a toy package's claim about its size did reach its
+     importer's `must` line. README.md mentions the guards, but not that they can stop a release.
+3. **One unmarked transaction is enough for a slow refusal** (see the second item for the owner
+   above). Take 150,000 lines that share t and then 150,000 that use it, the last of size 2, with
+   limit 150,001. The right refusal, at place 299,999, took 172 s. With item 0 marked, it takes
+   0.1 s. README.md's "at worst" allows this, but it's close to the "one transaction, fitting or
+   not" that NOTES.md's rule 14 says takes seconds.
+4. **In a Python library that passes the refusal on, `except TooLarge` doesn't catch it.** Stet's
+   bindings use that name for running out of memory, so the refusal becomes `TooLarge_`.
