@@ -57,7 +57,7 @@ fn rank(model: Model, files: [File]) -> (Int, List<(Int, Int)>) {
   (files.size, files.map(file => (model.crossing(file.stretch.end).size, -file.stretch.end)))
 }
 
-fn places_in(model: Model, marks: [Size]) -> List<Size> {
+pub fn places_in(model: Model, marks: [Size]) -> List<Size> {
   count = model.items.size
   is_once_only = List.filled_by(count, item => model.with_needs([item]).any(at => marks.has(at)))
   joins = model.needs.filter(need => is_once_only[need.item] and is_once_only[need.needed])

@@ -1,5 +1,8 @@
 // A refusal has to send its reader to the real cause.
+import ./model { Lines, ties_and_model }
 import ./notation { ties }
+import ./plan_model { outcome, places_in }
+import ./plans { Picks, positions_for, sizes_for }
 
 fn message(list: Str, limit: Size, sizes: [Size], marks: [Size] = [], header: [Size] = []) -> Text {
   _ = ties(list).plan_split(limit, sizes, marks, header) catch refusal { return "{refusal}" }
@@ -23,4 +26,34 @@ test "a place that doesn't fit is blamed together with the header, if there is o
     == "the items of place 2 and the header, with all that they need, are over the limit"
   expect message("- - -", 8, [1, 9, 1])
     == "the items of place 1, with all that they need, are over the limit"
+}
+
+test "a refusal's message is the first of the three that's true of the list" (
+  lines: Lines,
+  picks: Picks,
+  marked: List<u8>,
+  named: List<u8>,
+) {
+  (found, model) = ties_and_model(lines)
+  sizes = sizes_for(lines.size, picks)
+  marks = each([], positions_for(lines.size, marked))
+  header = each([], positions_for(lines.size, named))
+  places = places_in(model, marks)
+  all: List<Size> = List.filled_by(lines.size, item => item)
+  for limit in 0..=sizes.sum() {
+    :refused(refusal) = outcome(found, limit, sizes, marks, header) else continue
+    place = refusal.place
+    own = all.filter(item => places[item] == place)
+    if model.with_needs(header).sum(item => sizes[item]) > limit {
+      expect "{refusal}" == "the header, with all that it needs, is over the limit by itself"
+    } else if model.with_needs(header + own).sum(item => sizes[item]) > limit {
+      others = if header.is_empty() { "" } else { " and the header" }
+      expect "{refusal}"
+        == "the items of place {place}{others}, with all that they need, are over the limit"
+    } else {
+      expect model.with_needs(header).any(item => marks.has(item)) and sizes.sum() > limit
+      expect "{refusal}"
+        == "the header is once-only, but the list needs a second file from place {place}"
+    }
+  }
 }
