@@ -1,11 +1,7 @@
 # Notes
 
 ## Open questions
-- **What should a header do if one of its items is once-only,** by being marked or needing one that
-  is? The ticket puts the header in every file, but rule 11 forbids repeating that item, and the
-  ticket doesn't lift it. For now both are kept: the list gets one file if it fits, and is refused
-  if it doesn't (rule 12). The other choices are to leave that item out of the other files, which
-  would lose part of the header silently, or to repeat it, which would replay a transaction.
+None.
 
 ## Rules that must always hold
 1. A cut is called clean exactly when no relation crosses it.
@@ -31,6 +27,7 @@
 14. A million lines are planned in a few seconds, whether they're short transactions going into ten
     files or a hundred thousand, or one transaction, fitting or not, marked or not. A header of a
     few lines doesn't noticeably slow that.
+15. A refusal's reason is true of the list, and its message says the same.
 
 ## Other rules
 - Items with no keys are related to nothing, so each is a piece unless a relation passes over it.

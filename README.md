@@ -67,7 +67,7 @@ test "every file has the version" {
   expect files[2].repeats == [0]
 
   // The version leaves no room for "print x" and its definition in a file of two lines.
-  expect ties.plan_split(limit: 2, sizes, header: [0]) fails TooLarge { place: 2, items: [0, 1, 2] }
+  expect ties.plan_split(limit: 2, sizes, header: [0]) fails TooLarge { items: [0, 1, 2], .. }
 }
 ```
 
@@ -83,12 +83,18 @@ test "every file has the version" {
 - **The plan has the fewest files possible.** Of such plans, it's the one whose first cut carries
   the fewest keys, and of equals the latest, and then likewise for each later cut. An empty list has
   no files, and missing keys don't stop a plan.
-- **It fails with `TooLarge`** if one place's items and the header, with all that they need, are
-  over the limit. That has the earliest such `place`, and those `items` in order.
 - **A once-only item isn't repeated even for the header.** If the header has one, the whole list has
-  to fit in one file. If it doesn't, though each place fits, `TooLarge` has the `place` at which
-  that file goes over the limit, and the `items` that it has by then. So keep marked items, and
-  those that need them, out of the header.
+  to fit in one file. So keep marked items, and those that need them, out of the header.
+
+If there's no plan, it fails with `TooLarge`. That names the earliest `place` that doesn't fit with
+the header. If each fits, but the header is once-only, it names the place at which the one file goes
+over the limit. Its `reason` is the first of these that's true there, and its message says the same.
+
+| `reason` | What's wrong | Its `items`, with all that they need, in order |
+|-|-|-|
+| `:header_too_large` | The header, with all that it needs, is over the limit by itself. | The header's and those of its `place`, which is 0 |
+| `:place_too_large` | The place doesn't fit, even in a file of its own with the header. `has_header` says whether there is one. | The header's and the place's |
+| `:once_only_header` | The header is once-only, and the list needs a second file. | The header's, the place's and the earlier places' |
 
 Sizes and the limit are from 0 to 2^56. demo/main.stet splits a log by its bytes. Build it with
 `stet build demo/main.stet -o tmp/demo`, and run `tmp/demo`.
@@ -181,7 +187,7 @@ Where the proofs stop:
   Keys, and a Builder for any Keys that you add.
 - Reading afresh supposes that each item has the same Keys in its file as it had in the list. That
   may not be so if your `keys_of` goes by an item's position, or remembers earlier items.
-- They cover TooLarge's `place` and `items`, but not its message, which leaves out the header.
+- They cover TooLarge's fields, but not its message.
 - They suppose that memory doesn't run out, and don't say how long a call takes.
 
 ## What's checked at run time
@@ -193,6 +199,7 @@ fail, since a call is proved to answer.
 ## What's only tested
 - Keys of types other than Text and Int.
 - That `keys_of` is called once for each item, in order, and that its failure reaches the caller.
+- That a refusal's message says what its `reason` does, and names the header if there is one.
 - The demo.
 - Speed on items with thousands of keys (tests/wide.tests).
 - Lists of a million items (test/long_lists.stet and test/long_plans.stet). Those scripts check the

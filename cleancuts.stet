@@ -14,7 +14,10 @@ import ./lives {
   Lives, broken_is_crossed, crossed_is_broken, lives_are_in_order, unprovided_are_missing,
 }
 import ./places { all_but, are_partners, is_joined, last_of_groups, leads_to_mark, partners_of }
-import ./plans { Planner, misfit_stops_every_plan, overflow_needs_a_cut, part_is_no_larger }
+import ./plans {
+  Planner, empty_header_stays_empty, misfit_stops_every_plan, overflow_needs_a_cut,
+  part_is_no_larger,
+}
 import ./relations {
   Mention, breaks_nothing, includes, is_broken, is_forced, is_live_first, is_mentioned_first,
   is_missing, key_crosses, mentions_by, needs, stands_alone,
@@ -59,14 +62,38 @@ pub data File {
   size: Size,
 }
 
-// Why there's no plan: the items of this place and the header, with all that they need, are over
-// the limit. If a once-only header allows only one file, they may include the earlier places' too.
-pub data TooLarge { place: Size, items: List<Size> }
+// Why there's no plan. A refusal gives the first of these that's true at its place.
+pub type Reason =
+  // The header, with all that it needs, is over the limit by itself.
+  | header_too_large
+  // The place doesn't fit, even in a file of its own with the header.
+  | place_too_large
+  // The header is once-only, and the list needs a second file.
+  | once_only_header
+
+// A refusal to make a plan.
+pub data TooLarge {
+  reason: Reason,
+  place: Size,
+  // Those of the place and the header, with all that they need, in order. If the reason is a
+  // once-only header, they include the earlier places' too.
+  items: List<Size>,
+  has_header: Bool,
+}
 
 // It leaves out the items, since there may be millions.
 TooLarge is Shown {
   fn text(self) -> LogLine {
-    "the items of place {@place}, with all that they need, are over the limit"
+    match @reason {
+      :header_too_large => "the header, with all that it needs, is over the limit by itself"
+      :place_too_large if @has_header => {
+        "the items of place {@place} and the header, with all that they need, are over the limit"
+      }
+      :place_too_large => "the items of place {@place}, with all that they need, are over the limit"
+      :once_only_header => {
+        "the header is once-only, but the list needs a second file from place {@place}"
+      }
+    }
   }
 }
 
@@ -396,6 +423,12 @@ pub fn Ties.plan_split(
     is_first_misfit(split, refusal) or (is_header_once_only and is_first_overflow(split, refusal))
   }
 
+  // Its reason is true of the list, and no earlier reason is.
+  claim if fails refusal {
+    is_right_refusal(split, refusal)
+      and (refusal.reason is not :once_only_header or is_header_once_only)
+  }
+
   claim if succeeds { split.is_plan(bounds_of(result)) }
   claim if succeeds {
     every at, file in result {
@@ -427,7 +460,7 @@ pub fn Ties.plan_split(
   proof planner_has_same_plans(self, planner)
   if planner.first_misfit() is some(place) {
     proof misfit_stops_every_plan(planner, place)
-    fail TooLarge { place, items: @items_for(planner, place, place + 1) }
+    fail @refusal_at(planner, place)
   }
 
   proof full_header_has_mark(self, planner, once_only)
@@ -435,7 +468,7 @@ pub fn Ties.plan_split(
   // A second file would have to repeat a once-only item, or else go without part of the header.
   if has_any(planner.full_header, once_only) and planner.first_overflow() is some(place) {
     proof overflow_needs_a_cut(planner, place)
-    fail TooLarge { place, items: @items_for(planner, 0, place + 1) }
+    fail @refusal_at(planner, place)
   }
 
   bounds = planner.bounds(@gaps.counts)
@@ -464,6 +497,26 @@ fn has_any(items: [Size], wanted: [Size]) -> Bool {
 
   held = Set.of(items)
   wanted.any(item => held.has(item))
+}
+
+fn Ties.refusal_at(self, planner: Planner, place: Size) -> TooLarge {
+  proved require planner.leads == @leads and place < @size and not planner.fits(0, place + 1)
+  claim never panics
+  claim terminates
+  claim result.place == place and is_right_refusal(@split_of(planner), result)
+
+  proof planner_has_same_plans(self, planner)
+  reason: Reason = if not planner.is_within_limit(0, 0) {
+    :header_too_large
+  } else if not planner.is_within_limit(place, place + 1) {
+    :place_too_large
+  } else {
+    :once_only_header
+  }
+
+  proof empty_header_stays_empty(planner)
+  items = @items_for(planner, if reason is :once_only_header { 0 } else { place }, place + 1)
+  TooLarge { reason, place, items, has_header: not planner.full_header.is_empty() }
 }
 
 fn Ties.file_for(self, planner: Planner, stretch: Span) -> File {
@@ -548,7 +601,6 @@ spec fn is_first_misfit<K: Key + Copy + Owned>(split: Split<K>, refusal: TooLarg
   refusal.place < split.places.size
     and not split.fits(refusal.place, refusal.place + 1)
     and (every place in 0..refusal.place { split.fits(place, place + 1) })
-    and split.are_items_for(refusal.items, refusal.place, refusal.place + 1)
 }
 
 // Whether each place fits alone, and this is the first that doesn't fit with all those before it.
@@ -557,7 +609,25 @@ spec fn is_first_overflow<K: Key + Copy + Owned>(split: Split<K>, refusal: TooLa
     and (every place in 0..split.places.size { split.fits(place, place + 1) })
     and split.fits(0, refusal.place)
     and not split.fits(0, refusal.place + 1)
-    and split.are_items_for(refusal.items, 0, refusal.place + 1)
+}
+
+// Whether a refusal has the first reason that's true at its place, and the items that go with it.
+spec fn is_right_refusal<K: Key + Copy + Owned>(split: Split<K>, refusal: TooLarge) -> Bool {
+  place = refusal.place
+  refusal.has_header == (split.header.size > 0) and match refusal.reason {
+    :header_too_large =>
+      not split.fits(0, 0) and split.are_items_for(refusal.items, place, place + 1)
+    :place_too_large => {
+      split.fits(0, 0)
+        and not split.fits(place, place + 1)
+        and split.are_items_for(refusal.items, place, place + 1)
+    }
+    :once_only_header => {
+      split.fits(place, place + 1)
+        and not split.fits(0, split.places.size)
+        and split.are_items_for(refusal.items, 0, place + 1)
+    }
+  }
 }
 
 spec fn File.owns(self, item: Size) -> Bool { @items.has(item) and not @repeats.has(item) }

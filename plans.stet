@@ -76,6 +76,19 @@ pub fn Planner.header_and_own_items(self, start: Size, end: Size) -> List<Size> 
   items
 }
 
+// Whether a file for this stretch would fit. That of an empty stretch has only the header.
+pub fn Planner.is_within_limit(self, start: Size, end: Size) -> Bool {
+  proved require start <= end <= @places.size
+  claim never panics
+  claim terminates
+  claim result == @fits(start, end)
+
+  var load = Load.new(@full_header, @sizes)
+  load.add(@header_and_own_items(start, end), @leads, @sizes)
+  proof load_decides(self, load, start, end)
+  load.size <= @limit
+}
+
 // Finds the earliest place that's over the limit even in a file of its own.
 pub fn Planner.first_misfit(self) -> Size? {
   claim never panics

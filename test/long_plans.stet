@@ -110,7 +110,7 @@ fn late_refusal() {
   sizes[size - 1] = size
   for limit in [size / 4, size / 2 + 10] {
     refusal = refused("two unmarked transactions", ties, limit, sizes)
-    check("the last line is named", refusal == TooLarge { place: size - 1, items: [size - 1] })
+    check("the last line is named", refusal.place == size - 1 and refusal.items == [size - 1])
   }
 }
 

@@ -37,13 +37,17 @@ test "a header may be out of order or have repeats" {
 
 test "a refusal names the earliest place that doesn't fit with the header, and the items of both" {
   expect ties("- - - -").plan_split(8, [5, 1, 4, 1], header: [0]) fails TooLarge {
+    reason: :place_too_large,
     place: 2,
     items: [0, 2],
+    has_header: true,
   }
 
   expect ties("- - -").plan_split(8, [1, 1, 9], header: [2]) fails TooLarge {
+    reason: :header_too_large,
     place: 0,
     items: [0, 2],
+    has_header: true,
   }
 }
 
@@ -62,8 +66,19 @@ test "a once-only transaction may use the header, and is moved as usual" {
 
 test "a header that's too large by itself is refused at place 0, even if that has no items" {
   expect ties("=a =a -").plan_split(8, [1, 1, 9], [0], header: [2]) fails TooLarge {
+    reason: :header_too_large,
     place: 0,
     items: [2],
+    has_header: true,
+  }
+}
+
+test "a header that's once-only and too large by itself is refused for its size" {
+  expect plan("=t =t =t - - -", 2, [0], header: [1]) fails TooLarge {
+    reason: :header_too_large,
+    place: 0,
+    items: [0, 1, 2],
+    has_header: true,
   }
 }
 
@@ -71,22 +86,43 @@ test "a header of the largest sizes doesn't overflow" {
   largest = 1 << 56
   all: List<Size> = List.filled_by(1000, item => item)
   expect outcome(ties("- ".repeat(1000)), largest, List.filled(1000, largest), [], all)
-    == :refused(TooLarge { place: 0, items: all })
+    == :refused(TooLarge { reason: :header_too_large, place: 0, items: all, has_header: true })
 }
 
 test "a once-only header is planned as usual if the list fits in one file" {
   expect plan("+x ?x - -", 4, [0], header: [each(0, 1)]) == [file(0, 4, [0, 1, 2, 3], [], 4)]
+  expect plan("- - - - -", 5, [0], header: [0]) == [file(0, 5, [0, 1, 2, 3, 4], [], 5)]
 }
 
 test "a header that's marked, or needs a marked item, is refused rather than repeated" {
-  expect plan("- - - - -", 3, [0], header: [0]) fails TooLarge { place: 3, items: [0, 1, 2, 3] }
-  expect plan("- - - +x ?x", 3, [3], header: [4]) fails TooLarge { place: 1, items: [0, 1, 3, 4] }
+  expect plan("- - - - -", 3, [0], header: [0]) fails TooLarge {
+    reason: :once_only_header,
+    place: 3,
+    items: [0, 1, 2, 3],
+    has_header: true,
+  }
+
+  expect plan("=t =t =t - - -", 4, [0], header: [1]) fails TooLarge {
+    reason: :once_only_header,
+    place: 4,
+    items: [0, 1, 2, 3, 4],
+    has_header: true,
+  }
+
+  expect plan("- - - +x ?x", 3, [3], header: [4]) fails TooLarge {
+    reason: :once_only_header,
+    place: 1,
+    items: [0, 1, 3, 4],
+    has_header: true,
+  }
 }
 
 test "a place that doesn't fit alone is named first, even if the header is once-only" {
   expect ties("- - - -").plan_split(2, [1, 1, 1, 2], [0], header: [0]) fails TooLarge {
+    reason: :place_too_large,
     place: 3,
     items: [0, 3],
+    has_header: true,
   }
 }
 

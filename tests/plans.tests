@@ -23,13 +23,24 @@ test "a file may be exactly at the limit, and its repeats count" {
 
 test "a refusal names the earliest place that doesn't fit, and what it needs" {
   expect ties("+x ?x ?x ?x -").plan_split(13, [10, 4, 4, 4, 7]) fails TooLarge {
+    reason: :place_too_large,
     place: 1,
     items: [0, 1],
+    has_header: false,
+  }
+}
+
+test "a line that's over the limit by itself is refused" {
+  expect ties("- - -").plan_split(8, [1, 9, 1]) fails TooLarge {
+    reason: :place_too_large,
+    place: 1,
+    items: [1],
+    has_header: false,
   }
 }
 
 test "a refusal can be printed" {
-  refusal = TooLarge { place: 1, items: [0, 1] }
+  refusal = TooLarge { reason: :place_too_large, place: 1, items: [0, 1], has_header: false }
   expect "{refusal}" == "the items of place 1, with all that they need, are over the limit"
 }
 
@@ -68,8 +79,12 @@ test "the largest sizes don't overflow" {
   expect ties("- ".repeat(1000)).plan_split(largest, sizes)
     == List.filled_by(1000, item => file(item, item + 1, [item], [], largest))
 
-  expect outcome(ties("=a ".repeat(1000)), largest, sizes, [])
-    == :refused(TooLarge { place: 0, items: List.filled_by(1000, item => item) })
+  expect outcome(ties("=a ".repeat(1000)), largest, sizes, []) == :refused(TooLarge {
+    reason: :place_too_large,
+    place: 0,
+    items: List.filled_by(1000, item => item),
+    has_header: false,
+  })
 }
 
 test "a once-only transaction goes whole to the file in which it ends" {
@@ -85,15 +100,30 @@ test "once-only transactions that overlap, or use the same definition, are moved
 test "an item that needs a once-only item, even indirectly, is in its group" {
   expect plan("+x - ?x,+y - ?y", 3, [0])
     == [file(0, 4, [1, 3], [], 2), file(4, 5, [0, 2, 4], [], 3)]
-  expect plan("+x - ?x,+y - ?y", 2, [0]) fails TooLarge { place: 4, items: [0, 2, 4] }
+  expect plan("+x - ?x,+y - ?y", 2, [0]) fails TooLarge {
+    reason: :place_too_large,
+    place: 4,
+    items: [0, 2, 4],
+    has_header: false,
+  }
 }
 
 test "two once-only items are in one group if a third needs them both" {
-  expect plan("+x ?x,?y - +y -", 2, [0, 3]) fails TooLarge { place: 3, items: [0, 1, 3] }
+  expect plan("+x ?x,?y - +y -", 2, [0, 3]) fails TooLarge {
+    reason: :place_too_large,
+    place: 3,
+    items: [0, 1, 3],
+    has_header: false,
+  }
 }
 
 test "a refusal goes by a group's place, and not by where it starts" {
-  expect ties("=a - =a").plan_split(1, [1, 2, 1], [0]) fails TooLarge { place: 1, items: [1] }
+  expect ties("=a - =a").plan_split(1, [1, 2, 1], [0]) fails TooLarge {
+    reason: :place_too_large,
+    place: 1,
+    items: [1],
+    has_header: false,
+  }
 }
 
 test "marks may be out of order or have repeats" {
