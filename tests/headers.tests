@@ -126,6 +126,15 @@ test "a place that doesn't fit alone is named first, even if the header is once-
   }
 }
 
+test "a once-only header is refused where its file is full, even if a later place is too large" {
+  expect ties("- - - - -").plan_split(3, [1, 1, 1, 1, 9], [0], header: [0]) fails TooLarge {
+    reason: :once_only_header,
+    place: 3,
+    items: [0, 1, 2, 3],
+    has_header: true,
+  }
+}
+
 test "a plan with a header is the best of all plans, at every limit" (
   lines: Lines,
   picks: Picks,
