@@ -4,7 +4,7 @@ import cleancuts { Keys, Ties }
 // one and = shares one. The word - is an item with no keys.
 pub fn ties(list: Str) -> Ties<Text> { Ties.of(list.words().list(), keys_in) }
 
-fn keys_in(word: Str) -> Keys<Text> {
+pub fn keys_in(word: Str) -> Keys<Text> {
   Keys { introduces: marked(word, "+"), uses: marked(word, "?"), shares: marked(word, "=") }
 }
 
