@@ -19,8 +19,8 @@ None.
     need, and nothing else. Each of those counts once toward its size.
 11. Every item is owned by exactly one file, and a once-only item appears in no other.
 12. A plan is refused only when none exists, and then it names the earliest place that doesn't fit
-    with the header. If each fits, but a once-only header allows only one file, it names the
-    earliest that doesn't fit in that file, after the places before it.
+    with the header. A once-only header allows only one file, so then it names the earliest that
+    doesn't fit in that file, after the places before it.
 13. No plan with the same header has fewer files than the one given. Of those with as few, it has
     the first cut that carries the fewest keys, and of equals the latest, then the second likewise,
     and so on. The header adds no keys to any cut.

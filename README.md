@@ -87,8 +87,9 @@ test "every file has the version" {
   to fit in one file. So keep marked items, and those that need them, out of the header.
 
 If there's no plan, it fails with `TooLarge`. That names the earliest `place` that doesn't fit with
-the header. If each fits, but the header is once-only, it names the place at which the one file goes
-over the limit. Its `reason` is the first of these that's true there, and its message says the same.
+the header. If the header is once-only, it names the place at which the one file goes over the limit,
+even if a later place is too large by itself. Its `reason` is the first of these that's true there,
+and its message says the same.
 
 | `reason` | What's wrong | Its `items`, with all that they need, in order |
 |-|-|-|
@@ -170,11 +171,9 @@ proofs reach from the Keys that you pass to the answers that you get.
   header.
 - No other way to cut the list into stretches that fit with the header gives fewer files. Of those
   that give as few, the plan's cuts are chosen as "Making several files" says.
-- A plan is refused for only two reasons:
-  - A place doesn't fit with the header. TooLarge has the earliest such place, and exactly its
-    items, the header's and all that they need.
-  - Each place fits, but the header has a once-only item and the list doesn't fit in one file.
-    TooLarge has the place at which that file goes over the limit, and its items by then.
+- A plan is refused only if none exists, or if each would repeat a once-only header. TooLarge has
+  the place and exactly the items that "Making several files" says. Its reason is true of the list,
+  and no earlier reason is true at that place.
 - `missing_keys` has every key that's used but never introduced or shared, once, and no others, in
   the order of their first uses.
 - Naming a key again in one of an item's lists changes none of these relations or orders.

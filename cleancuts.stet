@@ -417,16 +417,21 @@ pub fn Ties.plan_split(
     }
   }
 
-  // It names the earliest place that doesn't fit alone, or else the earliest that doesn't fit in
-  // the one file that such a header allows.
+  // It names the earliest place that doesn't fit alone, or with such a header, the earliest that
+  // doesn't fit in the one file.
   claim if fails refusal {
-    is_first_misfit(split, refusal) or (is_header_once_only and is_first_overflow(split, refusal))
+    if is_header_once_only {
+      is_first_overflow(split, refusal)
+    } else {
+      is_first_misfit(split, refusal)
+    }
   }
 
   // Its reason is true of the list, and no earlier reason is.
   claim if fails refusal {
     is_right_refusal(split, refusal)
       and (refusal.reason is not :once_only_header or is_header_once_only)
+      and (refusal.reason is not :header_too_large or refusal.place == 0)
   }
 
   claim if succeeds { split.is_plan(bounds_of(result)) }
@@ -458,16 +463,16 @@ pub fn Ties.plan_split(
   places = @places(once_only)
   planner = Planner.new(@leads, places, sizes, limit, header)
   proof planner_has_same_plans(self, planner)
-  if planner.first_misfit() is some(place) {
-    proof misfit_stops_every_plan(planner, place)
-    fail @refusal_at(planner, place)
-  }
-
   proof full_header_has_mark(self, planner, once_only)
 
   // A second file would have to repeat a once-only item, or else go without part of the header.
-  if has_any(planner.full_header, once_only) and planner.first_overflow() is some(place) {
-    proof overflow_needs_a_cut(planner, place)
+  if has_any(planner.full_header, once_only) {
+    if planner.first_overflow() is some(place) {
+      proof overflow_needs_a_cut(planner, place)
+      fail @refusal_at(planner, place)
+    }
+  } else if planner.first_misfit() is some(place) {
+    proof misfit_stops_every_plan(planner, place)
     fail @refusal_at(planner, place)
   }
 
@@ -603,11 +608,10 @@ spec fn is_first_misfit<K: Key + Copy + Owned>(split: Split<K>, refusal: TooLarg
     and (every place in 0..refusal.place { split.fits(place, place + 1) })
 }
 
-// Whether each place fits alone, and this is the first that doesn't fit with all those before it.
+// Whether this is the first place that doesn't fit with all those before it.
 spec fn is_first_overflow<K: Key + Copy + Owned>(split: Split<K>, refusal: TooLarge) -> Bool {
   refusal.place < split.places.size
-    and (every place in 0..split.places.size { split.fits(place, place + 1) })
-    and split.fits(0, refusal.place)
+    and (refusal.place == 0 or split.fits(0, refusal.place))
     and not split.fits(0, refusal.place + 1)
 }
 

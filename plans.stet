@@ -127,13 +127,12 @@ pub fn Planner.first_misfit(self) -> Size? {
 
 // Finds the place at which a single file for the whole list would go over the limit.
 pub fn Planner.first_overflow(self) -> Size? {
-  proved require @all_fit_before(@places.size)
   claim never panics
   claim terminates
   claim if result is some(place) {
-    place < @places.size and @fits(0, place) and not @fits(0, place + 1)
+    place < @places.size and (place == 0 or @fits(0, place)) and not @fits(0, place + 1)
   } else {
-    @places.is_empty() or @fits(0, @places.size)
+    @all_fit_before(@places.size) and (@places.is_empty() or @fits(0, @places.size))
   }
 
   var load = Load.new(@full_header, @sizes)
@@ -214,14 +213,13 @@ fn Planner.earliest_start(self, edit load: Load, end: Size) -> Size {
 
 fn Planner.latest_end(self, edit load: Load, start: Size) -> Size {
   proved require load.has_header(@full_header, @sizes) and start <= @places.size
-  proved require @all_fit_before(@places.size)
   claim never panics
   claim terminates
   claim load.has_header(@full_header, @sizes) and @is_latest_end(start, result)
 
   load.clear()
   for place in start..@owned.size {
-    invariant @is_load_for(load, start, place) and @fits(start, place)
+    invariant @is_load_for(load, start, place) and (place == start or @fits(start, place))
 
     is_within = @add(edit load, place)
     proof load_decides(self, load, start, place + 1)

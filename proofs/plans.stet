@@ -98,7 +98,7 @@ spec fn Planner.is_earliest_start(self, start: Int, end: Int) -> Bool {
 
 spec fn Planner.is_latest_end(self, start: Int, end: Int) -> Bool {
   start <= end <= @places.size
-    and @fits(start, end)
+    and (end == start or @fits(start, end))
     and (end == @places.size or not @fits(start, end + 1))
 }
 

@@ -117,16 +117,23 @@ test "a header that's marked, or needs a marked item, is refused rather than rep
   }
 }
 
-test "a place that doesn't fit alone is named first, even if the header is once-only" {
-  expect ties("- - - -").plan_split(2, [1, 1, 1, 2], [0], header: [0]) fails TooLarge {
+test "if a once-only header's file is full at a place that doesn't fit alone, the place is blamed" {
+  expect ties("- - - -").plan_split(3, [1, 1, 9, 1], [0], header: [0]) fails TooLarge {
     reason: :place_too_large,
-    place: 3,
-    items: [0, 3],
+    place: 2,
+    items: [0, 2],
     has_header: true,
   }
 }
 
 test "a once-only header is refused where its file is full, even if a later place is too large" {
+  expect ties("- - - -").plan_split(2, [1, 1, 1, 2], [0], header: [0]) fails TooLarge {
+    reason: :once_only_header,
+    place: 2,
+    items: [0, 1, 2],
+    has_header: true,
+  }
+
   expect ties("- - - - -").plan_split(3, [1, 1, 1, 1, 9], [0], header: [0]) fails TooLarge {
     reason: :once_only_header,
     place: 3,

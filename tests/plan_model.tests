@@ -27,26 +27,23 @@ pub fn best_plan(
   places = places_in(model, marks)
   has_header = not header.is_empty()
   is_header_over = model.with_needs(header).sum(item => sizes[item]) > limit
+  is_header_once_only = model.with_needs(header).any(item => marks.has(item))
   for place in 0..count {
     alone = file_for(model, places, sizes, header, Span { start: place, end: place + 1 })
     reason: Reason = if is_header_over { :header_too_large } else { :place_too_large }
     if alone.size > limit {
       return :refused(TooLarge { reason, place, items: alone.items, has_header })
     }
-  }
 
-  // A once-only item can't be in two files, so a header that has one allows no cut.
-  if model.with_needs(header).any(item => marks.has(item)) {
-    for place in 0..count {
-      so_far = file_for(model, places, sizes, header, Span { start: 0, end: place + 1 })
-      if so_far.size > limit {
-        return :refused(TooLarge {
-          reason: :once_only_header,
-          place,
-          items: so_far.items,
-          has_header,
-        })
-      }
+    // A once-only item can't be in two files, so a header that has one allows no cut.
+    so_far = file_for(model, places, sizes, header, Span { start: 0, end: place + 1 })
+    if is_header_once_only and so_far.size > limit {
+      return :refused(TooLarge {
+        reason: :once_only_header,
+        place,
+        items: so_far.items,
+        has_header,
+      })
     }
   }
 
