@@ -62,16 +62,25 @@ pub fn Load.clear(edit self) {
   claim @item_count() == (old self).item_count() and @keeps_header(old self)
   claim @items.size == @header_count and @size == @header_size
 
-  for at in @header_count..@items.size {
+  @rewind(@header_count, @header_size)
+}
+
+// Keeps only the first items, whose size is given.
+fn Load.rewind(edit self, count: Size, size: i128) {
+  proved require @header_count <= count <= @items.size and 0 <= size <= count * (1 << 56)
+  claim @item_count() == (old self).item_count() and @keeps_header(old self)
+  claim @items == (old @items)[..count] and @size == size
+
+  for at in count..@items.size {
     invariant every other, is_held in @is_held {
-      is_held == (@items[..@header_count].has(other) or @items[at..].has(other))
+      is_held == (@items[..count].has(other) or @items[at..].has(other))
     }
 
     @is_held[@items[at]] = false
   }
 
-  @items.truncate(@header_count)
-  @size = @header_size
+  @items.truncate(count)
+  @size = size
 }
 
 // Adds these items and all that they lead to. It never looks past an item that's already held.
@@ -95,6 +104,22 @@ pub fn Load.add(edit self, added: [Size], leads: [List<Size>], sizes: [Size]) {
     next += 1
     proof pigeonhole_in_range(@items, item => item, 0, leads.size)
   }
+}
+
+// Adds them only if its size stays within `room`, and returns whether it did.
+pub fn Load.try_add(
+  edit self,
+  added: [Size],
+  leads: [List<Size>],
+  sizes: [Size],
+  room: i128,
+) -> Bool {
+  count = @items.size
+  size = @size
+  @add(added, leads, sizes)
+  if @size <= room { return true }
+  @rewind(count, size)
+  false
 }
 
 // Whether every closed set that has `before` and `added` has all of `after`.

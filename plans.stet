@@ -7,7 +7,7 @@
 // No stretch that's tried overlaps more than a few files of the plan, so the work is in proportion
 // to the files.
 
-part proofs/plans
+part misfits, proofs/plans
 
 import ./gaps { is_rising }
 import ./leads { are_valid, follow, is_closed, is_reached }
@@ -87,42 +87,6 @@ pub fn Planner.is_within_limit(self, start: Size, end: Size) -> Bool {
   load.add(@header_and_own_items(start, end), @leads, @sizes)
   proof load_decides(self, load, start, end)
   load.size <= @limit
-}
-
-// Finds the earliest place that's over the limit even in a file of its own.
-pub fn Planner.first_misfit(self) -> Size? {
-  claim never panics
-  claim terminates
-  claim if result is some(place) { place < @places.size and not @fits(place, place + 1) }
-  claim @all_fit_before(result else @places.size)
-
-  // Places that fit together fit alone, so what they all need is only added up once for each file.
-  var load = Load.new(@full_header, @sizes), is_known_to_fit = List.filled(@owned.size, false)
-  for place, own in @owned {
-    invariant @all_fit_before(place)
-    invariant load.is_complete(@leads, @sizes) and load.has_header(@full_header, @sizes)
-    invariant load.size <= @limit or load.items == @full_header
-    invariant is_known_to_fit.size == @owned.size
-    invariant every item, is_known in is_known_to_fit { not is_known or @item_fits(item) }
-
-    // Otherwise a long transaction could be added up again for each of its lines.
-    if own is [only] and is_known_to_fit[only] { continue }
-
-    spec before = load.items
-    if @add(edit load, place) { continue }
-
-    // What this place added is only relied on if it now fits alone.
-    spec both = load.items
-    for item in load.items[load.header_count..] { is_known_to_fit[item] = true }
-
-    load.clear()
-    is_within = @add(edit load, place)
-    proof load_decides(self, load, place, place + 1)
-    if not is_within { return place }
-    proof both_fit(self, before, load.items, place, both)
-  }
-
-  none
 }
 
 // Finds the place at which a single file for the whole list would go over the limit.

@@ -55,41 +55,6 @@ proof fn load_decides(planner: Planner, load: Load, start: Int, end: Int) {
   }
 }
 
-// Whether some file within the limit has this item and all that it leads to.
-spec fn Planner.item_fits(self, item: Size) -> Bool {
-  any file: List<Size> { file.has(item) and @can_be_file(file, 0, 0) }
-}
-
-// A load that went over the limit is made of two that didn't.
-proof fn both_fit(
-  planner: Planner,
-  before: List<Size>,
-  alone: List<Size>,
-  place: Size,
-  both: List<Size>,
-) {
-  require planner.can_be_file(before, 0, 0), planner.can_be_file(alone, place, place + 1)
-  require is_closed(planner.leads, both),
-    includes(both, before),
-    covers(planner.places, both, place, place + 1)
-  require planner.adds_only_needs(before, place, both)
-  require max(max(before.size, alone.size), both.size) <= Size.max_items()
-  claim every item in both { planner.item_fits(item) }
-
-  either = both.filter(item => before.has(item) or alone.has(item))
-  prove is_closed(planner.leads, either)
-  prove includes(either, before) and covers(planner.places, either, place, place + 1)
-
-  // The load has nothing needless, so each of its items is in one of the two.
-  prove includes(either, both)
-
-  // Either of them is a file that shows that its items fit.
-  prove every item in before { planner.item_fits(item) }
-
-  // The second was only known to be a file for its own place.
-  prove planner.can_be_file(alone, 0, 0) and every item in alone { planner.item_fits(item) }
-}
-
 spec fn Planner.is_earliest_start(self, start: Int, end: Int) -> Bool {
   0 <= start < end <= @places.size
     and @fits(start, end)

@@ -68,8 +68,32 @@ fn uses_of_a_transaction() {
   })
 }
 
+fn a_thousand_totals() {
+  ties = ties_of(1_000_000, item => Keys { uses: ["{item % 1000}"], introduces: ["{item % 1000}"] })
+  sizes: List<Size> = List.filled(ties.size, 1)
+  check("a thousand totals", :place_too_large, 800_000, numbers(801, step: 1000), () => {
+    _ = ties.plan_split(800, sizes)
+  })
+}
+
+// Each of a hundred transactions is used thousands of times before it begins.
+fn early_uses_of_many_transactions() {
+  ties = ties_of(1_000_001, item => {
+    if item < 500_000 { return Keys { uses: ["{item % 100}"] } }
+    if item < 1_000_000 { Keys { shares: ["{item % 100}"] } } else { Keys {} }
+  })
+
+  var sizes: List<Size> = List.filled(ties.size, 1)
+  sizes[1_000_000] = 5002
+  check("early uses of many transactions", :place_too_large, 1_000_000, [1_000_000], () => {
+    _ = ties.plan_split(5001, sizes)
+  })
+}
+
 fn main() {
   totals_after_a_once_only_header()
   two_totals()
   uses_of_a_transaction()
+  a_thousand_totals()
+  early_uses_of_many_transactions()
 }

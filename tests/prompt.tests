@@ -11,12 +11,14 @@ type Strand =
   | total
   | printed_total
   | total_of_inputs
+  | total_of_a_total
   | total_of_a_transaction
   | totals_that_feed_each_other
   | totals_in_short_transactions
   | uses_of_a_total
   | uses_after_a_transaction
   | uses_before_a_transaction
+  | uses_within_a_transaction
   | uses_of_two_transactions
   | uses_of_a_transaction_and_its_table
 
@@ -32,12 +34,14 @@ fn line(strand: Strand, n: Int) -> Str {
     :total => "?x,+x"
     :printed_total => if is_even { "?x,+x" } else { "?x" }
     :total_of_inputs => if is_even { "+i" } else { "?x,?i,+x" }
+    :total_of_a_total => if is_even { "?x,+x" } else { "?x,?y,+y" }
     :total_of_a_transaction => if is_early { "=t" } else { "?x,?t,+x" }
     :totals_that_feed_each_other => if is_even { "?x,?y,+x" } else { "?x,?y,+y" }
     :totals_in_short_transactions => ["+t", "=t,?x,+x", "=t,?y,+y", "=t"][n % 4]
     :uses_of_a_total => if is_early { "?x,+x" } else { "?x" }
     :uses_after_a_transaction => if is_early { "=t" } else { "?t" }
     :uses_before_a_transaction => if is_early { "?t" } else { "=t" }
+    :uses_within_a_transaction => if is_even { "?t" } else { "=t" }
     :uses_of_two_transactions => if not is_early { "?t,?u" } else if is_even { "=t" } else { "=u" }
     :uses_of_a_transaction_and_its_table => if n < 2 {
       "+x"

@@ -1,0 +1,155 @@
+// Looks for a place that's over the limit even in a file of its own.
+//
+// Adding up a file for each place could take n * n steps. So only a place's new items are added up,
+// which are those that no earlier place needed. For the old items that it needs, any ceiling on
+// their size will do, if it leaves room for the new ones. It's estimated from the earlier places'
+// ceilings, and the items are only measured if that's too high.
+
+part of plans
+
+// An item outside the header, and the first place that needed it.
+data OldItem { item: Size, place: Size }
+
+// Finds the earliest such place.
+pub fn Planner.first_misfit(self) -> Size? {
+  claim never panics
+  claim terminates
+  claim if result is some(place) { place < @places.size and not @fits(place, place + 1) }
+  claim @all_fit_before(result else @places.size)
+
+  // All that the places so far need, and the first of them to need each item.
+  var seen = Load.new(@full_header, @sizes)
+  var first_places: List<Size?> = List.filled(@owned.size, none)
+
+  // For each of those places, a ceiling on its file's size, and the scale that's best for it.
+  var ceilings = List<Size>(), best_scales = List<Scale>()
+  var scales = Scales { loads: [], latest: 0, measured: Map() }, old_items = List<OldItem>()
+  for place, own in @owned {
+    old_count = seen.items.size
+    old_size = seen.size
+    seen.add(own, @leads, @sizes)
+    new_items = seen.items[old_count..]
+    new_size = seen.size - old_size
+    room = @limit - new_size
+
+    @find_old_items(edit old_items, own, new_items, first_places)
+    var ceiling = seen.header_size, scale: Scale = 0
+    if old_items.max_by(each => ceilings[each.place]) is some(largest) {
+      ceiling = @estimate(old_items, largest, ceilings, seen.header_size)
+      if ceiling > room {
+        items = old_items.map(each => each.item)
+        ceiling = @measure(edit scales, edit best_scales[largest.place], items, room)
+      }
+
+      scale = best_scales[largest.place]
+    }
+
+    if ceiling > room { return place }
+    ceilings.push(Size(ceiling + new_size))
+    best_scales.push(scale)
+    for item in new_items { first_places[item] = place }
+  }
+
+  none
+}
+
+// Lists the old items that a place owns or that its new ones lead to, by their first places. It's
+// given the list to fill, since making one for each place would slow every plan.
+fn Planner.find_old_items(
+  self,
+  edit found: List<OldItem>,
+  own: [Size],
+  new_items: [Size],
+  first_places: [Size?],
+) {
+  found.clear()
+  push_old(edit found, own, first_places)
+  for item in new_items { push_old(edit found, @leads[item], first_places) }
+
+  if found.size > 1 { found.sort_by_int(each => each.place) }
+}
+
+fn push_old(edit found: List<OldItem>, items: [Size], first_places: [Size?]) {
+  for item in items {
+    if first_places[item] is some(place) { found.push(OldItem { item, place }) }
+  }
+}
+
+// A ceiling on the size of these items and the header, with all that they need. It adds up those of
+// their first places, so it's too high if two of those need the same thing.
+fn Planner.estimate(
+  self,
+  items: [OldItem],
+  largest: OldItem,
+  ceilings: [Size],
+  header_size: i128,
+) -> i128 {
+  var total: i128 = ceilings[largest.place], counted = largest.place
+  for OldItem { item, place } in items {
+    if place == largest.place or place == counted { continue }
+
+    // Otherwise "x = x + rate" would count the rate again on each line.
+    if @leads_to(largest.item, item) { continue }
+    total += ceilings[place] - header_size
+    counted = place
+  }
+
+  total
+}
+
+fn Planner.leads_to(self, item: Size, target: Size) -> Bool {
+  targets = @leads[item]
+  targets.get(targets.partition_point(each => each < target)) == target
+}
+
+// Related places need much the same, so each is measured on top of what the last one left in a
+// load. There are several, so that unrelated places can take turns. More would cost memory, since
+// each has a flag for every item.
+const scale_count = 16
+
+type Scale = Int where 0 <= it < scale_count
+
+data Scales {
+  loads: List<Load>,
+  // The one that was cleared last.
+  latest: Scale,
+  // The size of each list of items that has been measured by itself.
+  measured: Map<List<Size>, i128>,
+}
+
+// Finds a ceiling for these items that's within `room`, if there is one. If their scale is too
+// full for that, they're given another.
+fn Planner.measure(
+  self,
+  edit scales: Scales,
+  edit scale: Scale,
+  items: [Size],
+  room: i128,
+) -> i128 {
+  if scales.measured.get(items) is some(size) and size <= room { return size }
+  if edit scales.loads.get(scale) is some(load) and load.size <= room {
+    load.add(items, @leads, @sizes)
+    if load.size <= room { return load.size }
+  }
+
+  // A related place may have been given a fresh one already. If not, it mustn't be spoiled.
+  if edit scales.loads.get(scales.latest) is some(load)
+      and load.try_add(items, @leads, @sizes, room) {
+    scale = scales.latest
+    return load.size
+  }
+
+  if scales.loads.size < scale_count {
+    scales.latest = scales.loads.size
+    scales.loads.push(Load.new(@full_header, @sizes))
+  } else {
+    scales.latest = (scales.latest + 1) % scale_count
+  }
+
+  scale = scales.latest
+  edit load = scales.loads[scale]
+  load.clear()
+  load.add(items, @leads, @sizes)
+  scales.measured[items] = load.size
+  load.size
+}
