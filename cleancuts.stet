@@ -13,6 +13,7 @@ import ./leads { are_valid, follow, is_closed }
 import ./lives {
   Lives, broken_is_crossed, crossed_is_broken, lives_are_in_order, unprovided_are_missing,
 }
+import ./loads { Load }
 import ./places { all_but, are_partners, is_joined, last_of_groups, leads_to_mark, partners_of }
 import ./plans {
   Planner, empty_header_stays_empty, misfit_stops_every_plan, overflow_needs_a_cut,
@@ -477,10 +478,7 @@ pub fn Ties.plan_split(
   }
 
   bounds = planner.bounds(@gaps.counts)
-  files = List.filled_by(bounds.size - 1, at => {
-    @file_for(planner, Span { start: bounds[at], end: bounds[at + 1] })
-  })
-
+  files = @files_for(planner, bounds)
   prove bounds_of(files) == bounds
   prove if is_header_once_only { files.size <= 1 } by {
     if @size > 0 { prove planner.is_plan([0, @size]) }
@@ -520,30 +518,54 @@ fn Ties.refusal_at(self, planner: Planner, place: Size) -> TooLarge {
   }
 
   proof empty_header_stays_empty(planner)
-  items = @items_for(planner, if reason is :once_only_header { 0 } else { place }, place + 1)
+  var load = planner.new_load()
+  items =
+    @items_for(planner, edit load, if reason is :once_only_header { 0 } else { place }, place + 1)
   TooLarge { reason, place, items, has_header: not planner.full_header.is_empty() }
 }
 
-fn Ties.file_for(self, planner: Planner, stretch: Span) -> File {
-  proved require planner.leads == @leads and stretch.end <= @size
-  proved require planner.fits(stretch.start, stretch.end)
+fn Ties.files_for(self, planner: Planner, bounds: [Size]) -> List<File> {
+  proved require planner.leads == @leads and planner.is_plan(bounds)
   claim never panics
   claim terminates
+  claim result.size == bounds.size - 1 and are_right(@split_of(planner), result, bounds)
+
+  var load = planner.new_load(), files = List<File>()
+  files.reserve(bounds.size - 1)
+  for at in 1..bounds.size {
+    invariant load.has_header(planner.full_header, planner.sizes)
+    invariant files.size == at - 1 and are_right(@split_of(planner), files, bounds)
+
+    files.push(@file_for(planner, edit load, Span { start: bounds[at - 1], end: bounds[at] }))
+  }
+
+  files
+}
+
+fn Ties.file_for(self, planner: Planner, edit load: Load, stretch: Span) -> File {
+  proved require planner.leads == @leads and stretch.end <= @size
+  proved require planner.fits(stretch.start, stretch.end)
+  proved require load.has_header(planner.full_header, planner.sizes)
+  claim never panics
+  claim terminates
+  claim load.has_header(planner.full_header, planner.sizes)
   claim result.stretch == stretch and is_right(@split_of(planner), result)
 
-  items = @items_for(planner, stretch.start, stretch.end)
+  items = @items_for(planner, edit load, stretch.start, stretch.end)
   proof smallest_file_fits(self, planner, items, stretch.start, stretch.end)
   repeats = items.filter(item => not (stretch.start <= planner.places[item] < stretch.end))
   File { stretch, items, repeats, size: items.sum(item => planner.sizes[item]) }
 }
 
-fn Ties.items_for(self, planner: Planner, start: Size, end: Size) -> List<Size> {
+fn Ties.items_for(self, planner: Planner, edit load: Load, start: Size, end: Size) -> List<Size> {
   proved require planner.leads == @leads and start <= end <= @size
+  proved require load.has_header(planner.full_header, planner.sizes)
   claim never panics
   claim terminates
+  claim load.has_header(planner.full_header, planner.sizes)
   claim @split_of(planner).are_items_for(result, start, end)
 
-  @with_needs(planner.header_and_own_items(start, end))
+  planner.items_for(edit load, start, end)
 }
 
 // Each item's place: the last item of its group if it's once-only, or else itself.

@@ -84,7 +84,8 @@ fn Load.rewind(edit self, count: Size, size: i128) {
 }
 
 // Adds these items and all that they lead to. It never looks past an item that's already held.
-pub fn Load.add(edit self, added: [Size], leads: [List<Size>], sizes: [Size]) {
+// It's inline because a plan calls it several times for each place.
+pub inline fn Load.add(edit self, added: [Size], leads: [List<Size>], sizes: [Size]) {
   proved require are_valid(leads) and sizes.size == leads.size and @is_complete(leads, sizes)
   proved require every item in added { item < leads.size }
   claim never panics
@@ -136,7 +137,7 @@ pub spec fn adds_only_needs(
   }
 }
 
-fn Load.hold(edit self, added: [Size], sizes: [Size]) {
+inline fn Load.hold(edit self, added: [Size], sizes: [Size]) {
   proved require sizes.size == @item_count() and @size == size_of(sizes, @items)
   proved require every item in added { item < sizes.size }
   claim never panics

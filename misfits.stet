@@ -18,11 +18,12 @@ pub fn Planner.first_misfit(self) -> Size? {
   claim @all_fit_before(result else @places.size)
 
   // All that the places so far need, and the first of them to need each item.
-  var seen = Load.new(@full_header, @sizes)
+  var seen = @new_load()
   var first_places: List<Size?> = List.filled(@owned.size, none)
 
   // For each of those places, a ceiling on its file's size, and the scale that's best for it.
-  var ceilings = List<Size>(), best_scales = List<Scale>()
+  var ceilings: List<Size> = List.filled(@owned.size, 0)
+  var best_scales: List<Scale> = List.filled(@owned.size, 0)
   var scales = Scales { loads: [], latest: 0, measured: Map() }, old_items = List<OldItem>()
   for place, own in @owned {
     old_count = seen.items.size
@@ -45,8 +46,8 @@ pub fn Planner.first_misfit(self) -> Size? {
     }
 
     if ceiling > room { return place }
-    ceilings.push(Size(ceiling + new_size))
-    best_scales.push(scale)
+    ceilings[place] = Size(ceiling + new_size)
+    best_scales[place] = scale
     for item in new_items { first_places[item] = place }
   }
 
@@ -107,7 +108,7 @@ fn Planner.leads_to(self, item: Size, target: Size) -> Bool {
 // each has a flag for every item.
 const scale_count = 16
 
-type Scale = Int where 0 <= it < scale_count
+type Scale = u8 where it < scale_count
 
 data Scales {
   loads: List<Load>,
@@ -140,8 +141,8 @@ fn Planner.measure(
   }
 
   if scales.loads.size < scale_count {
-    scales.latest = scales.loads.size
-    scales.loads.push(Load.new(@full_header, @sizes))
+    scales.latest = u8(scales.loads.size)
+    scales.loads.push(@new_load())
   } else {
     scales.latest = (scales.latest + 1) % scale_count
   }

@@ -61,19 +61,40 @@ pub fn Planner.new(
   }
 }
 
-// The full header, and the items whose places are in `start..end`.
-pub fn Planner.header_and_own_items(self, start: Size, end: Size) -> List<Size> {
-  proved require start <= end <= @places.size
+// A load that has only the header. One can serve for any number of files in turn.
+pub fn Planner.new_load(self) -> Load {
   claim never panics
-  claim covers(@places, result, start, end) and includes(result, @full_header)
-  claim every item in result {
-    item < @places.size and (@full_header.has(item) or start <= @places[item] < end)
-  }
+  claim @is_load_for(result, 0, 0)
 
-  var items = copy @full_header
-  for place in start..end { items.extend(@owned[place]) }
+  Load.new(@full_header, @sizes)
+}
 
+// The items of this stretch's file, in order.
+pub fn Planner.items_for(self, edit load: Load, start: Size, end: Size) -> List<Size> {
+  proved require load.has_header(@full_header, @sizes) and start <= end <= @places.size
+  claim never panics
+  claim terminates
+  claim @is_load_for(load, start, end) and is_rising(result)
+  claim every item: Size { result.has(item) == load.items.has(item) }
+
+  @fill(edit load, start, end)
+  var items = copy load.items
+  items.sort_by_int(item => item)
   items
+}
+
+fn Planner.fill(self, edit load: Load, start: Size, end: Size) {
+  proved require load.has_header(@full_header, @sizes) and start <= end <= @places.size
+  claim never panics
+  claim terminates
+  claim @is_load_for(load, start, end)
+
+  load.clear()
+  for place in start..end {
+    invariant @is_load_for(load, start, place)
+
+    _ = @add(edit load, place)
+  }
 }
 
 // Whether a file for this stretch would fit. That of an empty stretch has only the header.
@@ -83,8 +104,8 @@ pub fn Planner.is_within_limit(self, start: Size, end: Size) -> Bool {
   claim terminates
   claim result == @fits(start, end)
 
-  var load = Load.new(@full_header, @sizes)
-  load.add(@header_and_own_items(start, end), @leads, @sizes)
+  var load = @new_load()
+  @fill(edit load, start, end)
   proof load_decides(self, load, start, end)
   load.size <= @limit
 }
@@ -99,7 +120,7 @@ pub fn Planner.first_overflow(self) -> Size? {
     @all_fit_before(@places.size) and (@places.is_empty() or @fits(0, @places.size))
   }
 
-  var load = Load.new(@full_header, @sizes)
+  var load = @new_load()
   end = @latest_end(edit load, 0)
   if end < @owned.size { end } else { none }
 }
@@ -115,7 +136,7 @@ pub fn Planner.bounds(self, counts: [Int]) -> List<Size> {
     if @is_plan(other) { is_no_worse(counts, result, other) }
   }
 
-  var load = Load.new(@full_header, @sizes), bounds: List<Size> = [0]
+  var load = @new_load(), bounds: List<Size> = [0]
   earliest = @earliest_bounds(edit load)
   for at in 1..earliest.size {
     invariant bounds.size == at and @is_on_course(counts, earliest, bounds)

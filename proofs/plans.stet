@@ -21,7 +21,7 @@ spec fn Planner.adds_only_needs(self, before: [Size], place: Int, after: [Size])
 }
 
 // Whether a load is the smallest file for this stretch.
-spec fn Planner.is_load_for(self, load: Load, start: Int, end: Int) -> Bool {
+pub spec fn Planner.is_load_for(self, load: Load, start: Int, end: Int) -> Bool {
   load.is_complete(@leads, @sizes)
     and load.has_header(@full_header, @sizes)
     and covers(@places, load.items, start, end)

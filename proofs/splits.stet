@@ -91,6 +91,15 @@ spec fn Ties.split_of(self, planner: Planner) -> Split<K> {
   }
 }
 
+// Whether these are the files for the first stretches between these bounds.
+spec fn are_right<K: Key + Copy + Owned>(split: Split<K>, files: [File], bounds: [Size]) -> Bool {
+  files.size < bounds.size and every at, file in files {
+    file.stretch.start == bounds[at]
+      and file.stretch.end == bounds[at + 1]
+      and is_right(split, file)
+  }
+}
+
 proof fn full_header_has_mark<K: Key + Copy + Owned>(
   ties: Ties<K>,
   planner: Planner,
