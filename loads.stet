@@ -91,6 +91,7 @@ pub inline fn Load.add(edit self, added: [Size], leads: [List<Size>], sizes: [Si
   claim never panics
   claim terminates
   claim @is_complete(leads, sizes) and includes(@items, old @items) and includes(@items, added)
+  claim (old @items).is_prefix_of(@items)
   claim adds_only_needs(leads, old @items, added, @items) and @keeps_header(old self)
 
   var next = @items.size
@@ -98,6 +99,7 @@ pub inline fn Load.add(edit self, added: [Size], leads: [List<Size>], sizes: [Si
   while next < @items.size {
     decreases leads.size - next
     invariant includes(@items, old @items) and includes(@items, added)
+    invariant (old @items).is_prefix_of(@items)
     invariant every at in 0..next { includes(@items, leads[@items[at]]) }
     invariant adds_only_needs(leads, old @items, added, @items) and @keeps_header(old self)
 
@@ -115,6 +117,13 @@ pub fn Load.try_add(
   sizes: [Size],
   room: i128,
 ) -> Bool {
+  proved require are_valid(leads) and sizes.size == leads.size and @is_complete(leads, sizes)
+  proved require every item in added { item < leads.size }
+  claim never panics
+  claim terminates
+  claim @is_complete(leads, sizes) and @keeps_header(old self)
+  claim if result { includes(@items, added) and @size <= room }
+
   count = @items.size
   size = @size
   @add(added, leads, sizes)

@@ -26,6 +26,12 @@ pub fn Planner.first_misfit(self) -> Size? {
   var best_scales: List<Scale> = List.filled(@owned.size, 0)
   var scales = Scales { loads: [], latest: 0, measured: Map() }, old_items = List<OldItem>()
   for place, own in @owned {
+    invariant @all_fit_before(place) and @are_ceilings(ceilings, place)
+    invariant best_scales.size == @owned.size and @are_sound(scales)
+    invariant seen.is_complete(@leads, @sizes) and seen.has_header(@full_header, @sizes)
+    invariant @are_first_places(first_places, place) and @has_only_seen(first_places, seen.items)
+
+    spec before = seen.items
     old_count = seen.items.size
     old_size = seen.size
     seen.add(own, @leads, @sizes)
@@ -34,6 +40,10 @@ pub fn Planner.first_misfit(self) -> Size? {
     room = @limit - new_size
 
     @find_old_items(edit old_items, own, new_items, first_places)
+    spec old_ones = items_of(old_items)
+    proof place_divides(self, place, before, seen.items, new_items, first_places, old_items)
+    prove new_size == size_of(@sizes, new_items)
+    proof header_decides(self, room)
     var ceiling = seen.header_size, scale: Scale = 0
     if old_items.max_by(each => ceilings[each.place]) is some(largest) {
       ceiling = @estimate(old_items, largest, ceilings, seen.header_size)
@@ -45,10 +55,18 @@ pub fn Planner.first_misfit(self) -> Size? {
       scale = best_scales[largest.place]
     }
 
+    proof old_items_decide(self, place, before, new_items, old_ones, ceiling)
     if ceiling > room { return place }
     ceilings[place] = Size(ceiling + new_size)
     best_scales[place] = scale
-    for item in new_items { first_places[item] = place }
+    spec earlier = first_places
+    for at, item in new_items {
+      invariant first_places.size == earlier.size and every each, first in first_places {
+        if new_items[..at].has(each) { first == place } else { first == earlier[each] }
+      }
+
+      first_places[item] = place
+    }
   }
 
   none
@@ -63,15 +81,38 @@ fn Planner.find_old_items(
   new_items: [Size],
   first_places: [Size?],
 ) {
+  proved require first_places.size == @leads.size
+  proved require (every item in own { item < @leads.size })
+    and every item in new_items { item < @leads.size }
+  claim never panics
+  claim @are_old_items(found, own, new_items, first_places)
+
   found.clear()
   push_old(edit found, own, first_places)
-  for item in new_items { push_old(edit found, @leads[item], first_places) }
+  for at, item in new_items {
+    invariant @are_old_items(found, own, new_items[..at], first_places)
+
+    push_old(edit found, @leads[item], first_places)
+  }
 
   if found.size > 1 { found.sort_by_int(each => each.place) }
 }
 
 fn push_old(edit found: List<OldItem>, items: [Size], first_places: [Size?]) {
-  for item in items {
+  proved require every item in items { item < first_places.size }
+  claim never panics
+  claim every each: OldItem {
+    found.has(each)
+      == ((old found).has(each) or (items.has(each.item) and first_places[each.item] == each.place))
+  }
+
+  for at, item in items {
+    invariant every each: OldItem {
+      found.has(each)
+        == ((old found).has(each)
+          or (items[..at].has(each.item) and first_places[each.item] == each.place))
+    }
+
     if first_places[item] is some(place) { found.push(OldItem { item, place }) }
   }
 }
@@ -85,12 +126,28 @@ fn Planner.estimate(
   ceilings: [Size],
   header_size: i128,
 ) -> i128 {
+  proved require 0 <= header_size == size_of(@sizes, @full_header) and items.has(largest)
+  proved require ceilings.size == @owned.size
+    and every each in items { @has_ceiling(each, ceilings) }
+  claim never panics
+  claim @can_hold(items_of(items), result)
+
   var total: i128 = ceilings[largest.place], counted = largest.place
-  for OldItem { item, place } in items {
+  spec var roots: [Size] = @owned[largest.place]
+  for at, OldItem { item, place } in items {
+    invariant @can_hold(roots, total) and 0 <= total <= (at + 1) * (1 << 56)
+    invariant counted < @owned.size
+      and includes(roots, @owned[counted])
+      and includes(roots, @owned[largest.place])
+    invariant every root in roots { root < @leads.size }
+    invariant every i in 0..at { is_reached(@leads, roots, items[i].item) }
+
     if place == largest.place or place == counted { continue }
 
     // Otherwise "x = x + rate" would count the rate again on each line.
     if @leads_to(largest.item, item) { continue }
+    proof ceilings_add_up(self, roots, total, @owned[place], ceilings[place])
+    spec roots = roots + @owned[place]
     total += ceilings[place] - header_size
     counted = place
   }
@@ -99,6 +156,10 @@ fn Planner.estimate(
 }
 
 fn Planner.leads_to(self, item: Size, target: Size) -> Bool {
+  proved require item < @leads.size
+  claim never panics
+  claim if result { @leads[item].has(target) }
+
   targets = @leads[item]
   targets.get(targets.partition_point(each => each < target)) == target
 }
@@ -127,6 +188,12 @@ fn Planner.measure(
   items: [Size],
   room: i128,
 ) -> i128 {
+  proved require @are_sound(scales) and every item in items { item < @leads.size }
+  claim never panics
+  claim terminates
+  claim @are_sound(scales) and @can_hold(items, result)
+  claim result <= room or not @can_hold(items, room)
+
   if scales.measured.get(items) is some(size) and size <= room { return size }
   if edit scales.loads.get(scale) is some(load) and load.size <= room {
     load.add(items, @leads, @sizes)
@@ -151,6 +218,7 @@ fn Planner.measure(
   edit load = scales.loads[scale]
   load.clear()
   load.add(items, @leads, @sizes)
+  proof fresh_load_decides(self, load, items, room)
   scales.measured[items] = load.size
   load.size
 }

@@ -7,11 +7,11 @@
 // No stretch that's tried overlaps more than a few files of the plan, so the work is in proportion
 // to the files.
 
-part misfits, proofs/plans
+part misfits, proofs/misfits, proofs/plans
 
 import ./gaps { is_rising }
 import ./leads { are_valid, follow, is_closed, is_reached }
-import ./loads { Load }
+import ./loads { Load, adds_only_needs }
 import ./relations { includes }
 import ./splits { covers, is_as_good, is_no_worse, size_of }
 
