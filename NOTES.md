@@ -28,6 +28,8 @@ None.
     files or a hundred thousand, or one transaction, fitting or not, marked or not. A header of a
     few lines doesn't noticeably slow that.
 15. A refusal's reason is true of the list, and its message says the same.
+16. A million lines are refused in a few seconds if the header is once-only, or if they're running
+    totals that take turns, or long transactions and their uses. README.md says which lists are slow.
 
 ## Other rules
 - Items with no keys are related to nothing, so each is a piece unless a relation passes over it.

@@ -146,7 +146,17 @@ many keys tie them.
 `plan_split` takes time that grows with the list and with the items in its files, repeats included.
 That's under a second for a million lines with few repeats, whether they go into ten files or a
 hundred thousand, and with or without a header of a few lines. What the header needs is repeated in
-every file too. At worst, a refusal takes as long as planning the places before it would have.
+every file too.
+
+A refusal usually takes time that grows only with the list and its keys, however much a plan of the
+earlier places would repeat. That's under a second for a million lines of running totals, or of long
+transactions and their uses, even if a thousand take turns. With a once-only header, it's always so.
+
+**Some refusals are still slow,** and may take as long as planning the earlier places would. That
+takes many lines that each need a lot by two different routes, and whose needs differ too much to
+share a file with their neighbors'. A million of these can take many minutes:
+- Transfers among thousands of accounts, where each line uses and introduces two balances.
+- More than about a dozen totals of totals in turn, such as "x = x + 1" and then "y = y + x".
 
 ## What's proved
 relations.stet defines "needs" for the proofs, and splits.stet defines groups, places and plans. The
@@ -201,8 +211,10 @@ fail, since a call is proved to answer.
 - That a refusal's message says what its `reason` does, and names the header if there is one.
 - The demo.
 - Speed on items with thousands of keys (tests/wide.tests).
-- Lists of a million items (test/long_lists.stet and test/long_plans.stet). Those scripts check the
-  answers and print the times, but set no limit on them. REVIEWS.md has lists that take minutes.
+- That a refusal is quick, for mixes of totals and transactions (tests/prompt.tests) and for lists of
+  up to a million items (test/long_refusals.stet). Both set a limit on the time.
+- Other calls on a million items (test/long_lists.stet and test/long_plans.stet). Those scripts check
+  the answers and print the times, but set no limit on them.
 
 The tests also compare the calls with a slow version that looks at every pair of items, and builds a
 file for every stretch.
