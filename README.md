@@ -54,8 +54,8 @@ test "files of at most three lines" {
 owns any of its lines. A long one can be repeated in very many files, so that the plan, and the time
 and memory that it takes, grow with the square of the list.
 
-To put a few lines in every file, such as a format version or the column names, give their positions
-as the `header`. They count toward the limit, so there's nothing to add afterward.
+To put a few lines that never change in every file, such as a format version, give their positions as
+the `header`. They count toward the limit, so there's nothing to add afterward.
 
 ```stet
 test "every file has the version" {
@@ -99,6 +99,31 @@ and its message says the same.
 
 Sizes and the limit are from 0 to 2^56. demo/main.stet splits a log by its bytes. Build it with
 `stet build demo/main.stet -o tmp/demo`, and run `tmp/demo`.
+
+### Files aren't a replay of the log
+**Read each file afresh.** Replaying them in order, into one state, can bring back an old definition.
+A file holds the definitions that its own items need, even if an earlier file has replaced them. Say
+that a log defines x, opens a once-only transaction that uses x, defines x again, prints it and ends
+the transaction. At three lines each, its files hold [0, 2, 3] and [0, 1, 4]. So the log ends with
+the new x, but the files end with the old. That can happen with no marks too.
+
+**A header's line stays in every file, even after it's replaced,** and doesn't bring its replacement
+along. If the column names are the header and then change, later files have only the old names. So
+leave them out of the header, and have each row use them. It then gets the names in force at that row.
+
+```stet
+fn row_keys(line: Str) -> Keys<Text> {
+  if line.starts_with("columns") { return Keys { introduces: ["columns"] } }
+  Keys { uses: ["columns"] }
+}
+
+test "each row has the current column names" {
+  log = ["columns a", "1", "2", "columns a b", "3 4", "5 6", "7 8"]
+  sizes: List<Size> = List.filled(log.size, 1)
+  files = Ties.of(log, row_keys).plan_split(limit: 3, sizes)
+  expect files.map(file => file.items) == [[0, 1, 2], [3, 4, 5], [3, 6]]
+}
+```
 
 ## What's related
 | An item that | Needs |
