@@ -6,6 +6,9 @@
 
 pub module
 
+// An importer's `must not panic` asks for a proof of each guard in the package, so ask for it here.
+must not panic
+
 part proofs/cleancuts, proofs/splits
 
 import ./gaps { Gaps, is_rising }

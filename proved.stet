@@ -1,8 +1,10 @@
 // The rules that aren't claims of any one call. The package's users can't import this file.
 
+must not panic
+
 part proofs/afresh
 
-import ./cleancuts { Keys, Span, Ties, items_in, mentions_in, mentions_of }
+import ./cleancuts { Cut, Keys, Span, Ties, items_in, mentions_in, mentions_of }
 import ./gaps { is_rising }
 import ./relations {
   Mention, Role, breaks_nothing, introductions, is_broken, meaning, mentions_by, needs,
@@ -36,7 +38,8 @@ pub fn int_calls_answer(
 }
 
 // It's enough for a position to be in the caller's own list, so no call asks more than README.md
-// says. `Ties.of` can't make these claims itself, since a `keys_of` may panic or never return.
+// says, and each position in an answer is in that list too. `Ties.of` can't make these claims
+// itself, since a `keys_of` may panic or never return.
 fn calls_answer<K: Key + Copy + Owned>(
   items: [Keys<K>],
   selection: Span,
@@ -50,24 +53,49 @@ fn calls_answer<K: Key + Copy + Owned>(
   claim terminates
 
   ties = Ties.of(items, keys => keys)
-  _ = ties.pieces()
-  _ = ties.best_gap(wanted, reach)
-  _ = ties.best_cut(wanted, reach)
+  for piece in ties.pieces() { _ = items[piece.start..piece.end] }
+
+  if ties.best_gap(wanted, reach) is some(gap) { _ = items[gap] }
+  if ties.best_cut(wanted, reach) is some(cut) { look_up_cut(items, cut) }
   _ = ties.missing_keys()
-  if selection.end <= items.size { _ = ties.widen(selection) }
-  if picks.all(item => item < items.size) { _ = ties.with_needs(picks) }
-  if picks.all(item => item < items.size)
-      and header.all(item => item < items.size)
-      and sizes.size == items.size {
-    _ = ties.plan_split(limit: wanted, sizes, once_only: picks, header) catch _ {}
+  if selection.end <= items.size {
+    wider = ties.widen(selection)
+    _ = items[wider.start..wider.end]
   }
 
+  if picks.all(item => item < items.size) { look_up(items, ties.with_needs(picks)) }
   if wanted <= items.size {
     _ = ties.is_clean(wanted)
     _ = ties.live_count(wanted)
     _ = ties.carried(wanted)
-    _ = ties.cut_at(wanted)
+    look_up_cut(items, ties.cut_at(wanted))
   }
+
+  if picks.all(item => item < items.size)
+      and header.all(item => item < items.size)
+      and sizes.size == items.size {
+    files = ties.plan_split(limit: wanted, sizes, once_only: picks, header) catch refusal {
+      _ = items[refusal.place]
+      look_up(items, refusal.items)
+      return
+    }
+
+    for file in files {
+      _ = items[file.stretch.start..file.stretch.end]
+      look_up(items, file.items)
+      look_up(items, file.repeats)
+    }
+  }
+}
+
+inline fn look_up_cut<K: Key + Copy + Owned>(items: [Keys<K>], cut: Cut<K>) {
+  _ = items[..cut.gap]
+  look_up(items, cut.prepend_to_second)
+  look_up(items, cut.append_to_first)
+}
+
+inline fn look_up<K: Key + Copy + Owned>(items: [Keys<K>], positions: [Size]) {
+  for at in positions { _ = items[at] }
 }
 
 // Makes a file as README.md says to, and reads it alone. Its items need each other, by each key,
