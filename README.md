@@ -213,7 +213,8 @@ proofs reach from the Keys that you pass to the answers that you get.
   the order of their first uses.
 - Naming a key again in one of an item's lists changes none of these relations or orders.
 - A call with no position outside the list, and a size for each item if it takes them, always
-  answers or is refused as above. It doesn't panic or run forever.
+  answers or is refused as above. It doesn't panic or run forever. Each position in its answer is
+  in the list.
 
 Where the proofs stop:
 - They're checked for Text and Int keys. Reading afresh and naming a key again are proved for Text.
@@ -230,10 +231,16 @@ each item. A call panics otherwise, and tests show that for each call. The build
 checks of the package's own indexes and sums, which `stet add` counts as unproved guards. They can't
 fail, since a call is proved to answer.
 
+A program that says `must not panic` or `must only panic explicitly` can be released. Its release
+proves those guards again, for its own type of key. It has to show that the positions that it passes
+are in its list, and can look up those that it gets back with no test. `must not panic` covers its
+`keys_of` too.
+
 ## What's only tested
 - Keys of types other than Text and Int.
 - That `keys_of` is called once for each item, in order, and that its failure reaches the caller.
 - That a refusal's message says what its `reason` does, and names the header if there is one.
+- That a program with either `must` line is released (test/careful_callers.sh).
 - The demo.
 - Speed on items with thousands of keys (tests/wide.tests).
 - That a refusal is quick, for mixes of totals and transactions (tests/prompt.tests) and for lists of

@@ -6,9 +6,6 @@
 
 pub module
 
-// An importer's `must not panic` asks for a proof of each guard in the package, so ask for it here.
-must not panic
-
 part proofs/cleancuts, proofs/splits
 
 import ./gaps { Gaps, is_rising }
@@ -18,10 +15,7 @@ import ./lives {
 }
 import ./loads { Load }
 import ./places { all_but, are_partners, is_joined, last_of_groups, leads_to_mark, partners_of }
-import ./plans {
-  Planner, empty_header_stays_empty, misfit_stops_every_plan, overflow_needs_a_cut,
-  part_is_no_larger,
-}
+import ./plans { Planner, empty_header_stays_empty, misfit_stops_every_plan, overflow_needs_a_cut }
 import ./relations {
   Mention, breaks_nothing, includes, is_broken, is_forced, is_live_first, is_mentioned_first,
   is_missing, key_crosses, mentions_by, needs, stands_alone,
@@ -160,8 +154,9 @@ pub fn Ties.of<K: Key + Copy + Owned, T: Any, E>(
   items: [T],
   keys_of: fn(T) -> Keys<K> fails E,
 ) -> Ties<K> fails E {
+  claim if succeeds { result.size == items.size }
   claim if succeeds {
-    result.size == items.size and result.mentions() == mentions_of(items.map(item => keys_of(item)))
+    result.mentions() == mentions_of(items.map(item => keys_of(item)))
   }
 
   var builder = Builder<K>.new()
@@ -343,7 +338,7 @@ fn Ties.needed_by_both_parts(self, gap: Size) -> List<Size> {
     both_parts_need_provider(self, gap, crossing[i])
   }
 
-  needed = @with_needs(providers)
+  needed = follow(@leads, providers)
   proof providers_mend(self, gap, needed)
   needed
 }
@@ -372,6 +367,8 @@ pub fn Ties.best_gap(self, wanted: Size, reach: Size) -> Size? {
 }
 
 fn Ties.damage(self, gap: Size, wanted: Size) -> (Int, Int) {
+  proved require gap <= @size
+
   (@live_count(gap), (gap - wanted).abs())
 }
 
@@ -443,6 +440,11 @@ pub fn Ties.plan_split(
     every at, file in result {
       file.stretch.start == bounds_of(result)[at] and is_right(split, file)
     }
+  }
+
+  // A caller can look up any of a file's items without a test.
+  claim if succeeds {
+    every file in result { file.is_inside(@size) }
   }
 
   // Every file has the header.
@@ -532,12 +534,14 @@ fn Ties.files_for(self, planner: Planner, bounds: [Size]) -> List<File> {
   claim never panics
   claim terminates
   claim result.size == bounds.size - 1 and are_right(@split_of(planner), result, bounds)
+  claim every file in result { file.is_inside(@size) }
 
   var load = planner.new_load(), files = List<File>()
   files.reserve(bounds.size - 1)
   for at in 1..bounds.size {
     invariant load.has_header(planner.full_header, planner.sizes)
     invariant files.size == at - 1 and are_right(@split_of(planner), files, bounds)
+    invariant every file in files { file.is_inside(@size) }
 
     files.push(@file_for(planner, edit load, Span { start: bounds[at - 1], end: bounds[at] }))
   }
@@ -553,11 +557,11 @@ fn Ties.file_for(self, planner: Planner, edit load: Load, stretch: Span) -> File
   claim terminates
   claim load.has_header(planner.full_header, planner.sizes)
   claim result.stretch == stretch and is_right(@split_of(planner), result)
+  claim result.is_inside(@size)
 
   items = @items_for(planner, edit load, stretch.start, stretch.end)
-  proof smallest_file_fits(self, planner, items, stretch.start, stretch.end)
   repeats = items.filter(item => not (stretch.start <= planner.places[item] < stretch.end))
-  File { stretch, items, repeats, size: items.sum(item => planner.sizes[item]) }
+  File { stretch, items, repeats, size: Size(load.size) }
 }
 
 fn Ties.items_for(self, planner: Planner, edit load: Load, start: Size, end: Size) -> List<Size> {
@@ -567,6 +571,8 @@ fn Ties.items_for(self, planner: Planner, edit load: Load, start: Size, end: Siz
   claim terminates
   claim load.has_header(planner.full_header, planner.sizes)
   claim @split_of(planner).are_items_for(result, start, end)
+  claim load.size == size_of(planner.sizes, result)
+  claim planner.fits(start, end) == (load.size <= planner.limit)
 
   planner.items_for(edit load, start, end)
 }
@@ -657,6 +663,10 @@ spec fn is_right_refusal<K: Key + Copy + Owned>(split: Split<K>, refusal: TooLar
         and split.are_items_for(refusal.items, 0, place + 1)
     }
   }
+}
+
+spec fn File.is_inside(self, size: Size) -> Bool {
+  (every item in @items { item < size }) and every item in @repeats { item < size }
 }
 
 spec fn File.owns(self, item: Size) -> Bool { @items.has(item) and not @repeats.has(item) }

@@ -57,6 +57,7 @@ pub fn Gaps.new(size: Size, take stretches: List<Stretch>) -> Gaps {
 }
 
 fn crossing_counts(size: Size, stretches: [Stretch]) -> List<Int> {
+  proved require every stretch in stretches { stretch.last < size }
   claim result.size == size + 1
   claim every gap, count in result { count == stretches.count(stretch => stretch.crosses(gap)) }
 
@@ -154,6 +155,7 @@ pub fn Gaps.clean_at_or_before(self, gap: Size) -> Size {
 }
 
 pub fn Gaps.clean_at_or_after(self, gap: Size) -> Size {
+  proved require gap < @counts.size
   claim gap <= result < @counts.size and @counts[result] == 0
   claim every passed in gap..result { @counts[passed] != 0 }
 

@@ -145,7 +145,9 @@ pub fn Lives.leads(self) -> List<List<Size>> {
 // A mention leads to its life's last provider, and to the one before itself. Those reach the rest,
 // so a transaction of n items has about 2 * n leads and not n * n.
 fn Lives.leads_of(self, item: Size) -> List<Size> {
-  proved require item < @item_count()
+  // Calling `item_count` here would stop an importer's `must` line from using any claim that rests
+  // on this function, since the prover then has to suppose that the call returns.
+  proved require item + 1 < @starts.size
   claim is_rising(result) and @are_leads(item, result)
 
   var targets = List<Size>()

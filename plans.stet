@@ -76,6 +76,7 @@ pub fn Planner.items_for(self, edit load: Load, start: Size, end: Size) -> List<
   claim terminates
   claim @is_load_for(load, start, end) and is_rising(result)
   claim every item: Size { result.has(item) == load.items.has(item) }
+  claim load.size == size_of(@sizes, result) and @fits(start, end) == (load.size <= @limit)
 
   @fill(edit load, start, end)
   var items = copy load.items
@@ -87,7 +88,7 @@ fn Planner.fill(self, edit load: Load, start: Size, end: Size) {
   proved require load.has_header(@full_header, @sizes) and start <= end <= @places.size
   claim never panics
   claim terminates
-  claim @is_load_for(load, start, end)
+  claim @is_load_for(load, start, end) and @fits(start, end) == (load.size <= @limit)
 
   load.clear()
   for place in start..end {
@@ -95,6 +96,8 @@ fn Planner.fill(self, edit load: Load, start: Size, end: Size) {
 
     _ = @add(edit load, place)
   }
+
+  proof load_decides(self, load, start, end)
 }
 
 // Whether a file for this stretch would fit. That of an empty stretch has only the header.
@@ -106,7 +109,6 @@ pub fn Planner.is_within_limit(self, start: Size, end: Size) -> Bool {
 
   var load = @new_load()
   @fill(edit load, start, end)
-  proof load_decides(self, load, start, end)
   load.size <= @limit
 }
 

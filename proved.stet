@@ -1,5 +1,7 @@
 // The rules that aren't claims of any one call. The package's users can't import this file.
 
+// An importer's `must not panic` asks for a proof of each guard in the package, so ask for it here.
+// In cleancuts.stet, this line would break the build of every importer that has no `must` line.
 must not panic
 
 part proofs/afresh

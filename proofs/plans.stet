@@ -34,7 +34,7 @@ pub spec fn Planner.is_load_for(self, load: Load, start: Int, end: Int) -> Bool 
     }
 }
 
-pub proof fn part_is_no_larger(sizes: [Size], part: [Size], whole: [Size]) {
+proof fn part_is_no_larger(sizes: [Size], part: [Size], whole: [Size]) {
   require part.all_distinct(item => item), includes(whole, part)
   decreases part.size
   claim size_of(sizes, part) <= size_of(sizes, whole)

@@ -130,24 +130,6 @@ proof fn planner_has_same_plans<K: Key + Copy + Owned>(ties: Ties<K>, planner: P
   claim every bounds: List<Size> { planner.is_plan(bounds) == split.is_plan(bounds) }
 }
 
-proof fn smallest_file_fits<K: Key + Copy + Owned>(
-  ties: Ties<K>,
-  planner: Planner,
-  items: [Size],
-  start: Size,
-  end: Size,
-) {
-  require planner.leads == ties.leads, planner.fits(start, end)
-  require ties.split_of(planner).are_items_for(items, start, end)
-  claim size_of(planner.sizes, items) <= planner.limit
-
-  prove every file: List<Size> {
-    if planner.can_be_file(file, start, end) { size_of(planner.sizes, items) <= planner.limit }
-  } by {
-    part_is_no_larger(planner.sizes, items, file)
-  }
-}
-
 proof fn has_one_home<K: Key + Copy + Owned>(
   split: Split<K>,
   marks: [Size],

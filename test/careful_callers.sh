@@ -46,3 +46,64 @@ fn main() {
   }
 }
 END
+
+# Every call, in a function that takes any list.
+check "define x
+print x" <<'END'
+must not panic
+
+import local/cleancuts { Builder, Keys, Span, Ties }
+
+fn keys_of(line: Str) -> Keys<Text> {
+  match line.words().list() {
+    ["define", name] => Keys { introduces: [name] }
+    ["print", name] => Keys { uses: [name] }
+    else => Keys {}
+  }
+}
+
+fn show(log: [Str]) {
+  ties = Ties.of(log, keys_of)
+  for piece in ties.pieces() { _ = log[piece.start..piece.end] }
+
+  _ = log[..ties.widen(Span { start: 0, end: log.size / 2 }).end]
+  _ = (ties.is_clean(log.size), ties.live_count(log.size), ties.carried(0), ties.missing_keys())
+  for at in ties.cut_at(log.size / 2).prepend_to_second { _ = log[at] }
+
+  if ties.best_cut(log.size / 2, reach: 1) is some(cut) {
+    for at in cut.append_to_first { _ = log[at] }
+  }
+
+  if log.is_empty() { return }
+  for at in ties.with_needs([log.size - 1]) { _ = log[at] }
+
+  sizes: List<Size> = log.map(line => line.size)
+  files = ties.plan_split(limit: 20, sizes, once_only: [log.size - 1], header: [0]) catch refusal {
+    Console.print("{refusal}: {log[refusal.place]}")
+    for at in refusal.items { Console.print("{log[at]}") }
+    return
+  }
+
+  for file in files {
+    for at in file.items { Console.print("{log[at]}") }
+    for at in file.repeats { Console.print("{log[at]}") }
+  }
+}
+
+fn main() {
+  show("define x\nprint x".lines())
+  var builder = Builder<Int>.new()
+  builder.add(Keys { shares: [7] })
+  _ = builder.finish().is_clean(1)
+}
+END
+
+# What's done for those mustn't cost a caller who asks for no proofs.
+check "2" <<'END'
+import local/cleancuts { Keys, Ties }
+
+fn main() {
+  log: List<Keys<Text>> = [Keys { introduces: ["x"] }, Keys { uses: ["x"] }, Keys {}]
+  Console.print("{Ties.of(log, keys => keys).plan_split(limit: 2, [1, 1, 1]).size}")
+}
+END
