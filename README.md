@@ -168,10 +168,14 @@ grows with the keys and items in their answers, and barely with the list. `with_
 also step between the related items that they return, but just once from one to another, however
 many keys tie them.
 
-`plan_split` takes time that grows with the list and with the items in its files, repeats included.
-That's under a second for a million lines with few repeats, whether they go into ten files or a
-hundred thousand, and with or without a header of a few lines. What the header needs is repeated in
-every file too.
+`plan_split` takes time that grows with the list and its keys, with the items in its files, repeats
+included, and with the ties between the items of each file. That's under a second for a million
+lines with few repeats, whether they go into ten files or a hundred thousand, and with or without a
+header of a few lines. What the header needs is repeated in every file too.
+
+**Ties between repeated items cost time in every file that repeats them.** Say that 300 definitions
+are repeated in 100,000 files. If each uses the one before, the plan takes about a second. If each
+uses all those before, there are 45,000 ties in each file, and the same plan takes ten times as long.
 
 A refusal usually takes time that grows only with the list and its keys, however much a plan of the
 earlier places would repeat. That's under a second for a million lines of running totals, or of long
@@ -245,6 +249,7 @@ are in its list, and can look up those that it gets back with no test. `must not
 - Speed on items with thousands of keys (tests/wide.tests).
 - That a refusal is quick, for mixes of totals and transactions (tests/prompt.tests) and for lists of
   up to a million items (test/long_refusals.stet). Both set a limit on the time.
+- That a plan's time grows no faster than the ties in its files (tests/repeats.tests).
 - Other calls on a million items (test/long_lists.stet and test/long_plans.stet). Those scripts check
   the answers and print the times, but set no limit on them.
 

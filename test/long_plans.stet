@@ -142,6 +142,37 @@ fn large_header() {
   check("a file for each use", planned("a large header", ties, 2).size == size - 1)
 }
 
+// 300 definitions and then a million uses of the last. The files are the same whether each
+// definition uses the one before or all those before, but the ties between them take time in every
+// file.
+fn repeated_definitions() {
+  for reach in [1, 300] {
+    var builder = Builder<Int>.new()
+    for item in 0..300 {
+      builder.add(Keys {
+        introduces: [item],
+        uses: List.filled_by(min(reach, item), n => item - 1 - n),
+      })
+    }
+
+    for _ in 0..size { builder.add(Keys { uses: [299] }) }
+
+    ties = builder.finish()
+    start = Clock.monotonic()
+    files = ties.plan_split(310, List.filled(ties.size, 1))
+    Console.print(
+      "definitions that use {reach}: {files.size} files in {(Clock.monotonic() - start).ms()} ms"
+    )
+    check("a file for each ten uses", files.size == size / 10)
+    for at, file in files {
+      check(
+        "the definitions and ten uses",
+        file.items == numbers(0, 300) + numbers(300 + at * 10, 310 + at * 10),
+      )
+    }
+  }
+}
+
 fn main() {
   busy_log()
   one_transaction()
@@ -149,4 +180,5 @@ fn main() {
   header_with_many_needs()
   chain_of_definitions()
   large_header()
+  repeated_definitions()
 }
