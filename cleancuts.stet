@@ -15,7 +15,7 @@ import ./lives {
 }
 import ./loads { Load }
 import ./places { all_but, are_partners, is_joined, last_of_groups, leads_to_mark, partners_of }
-import ./plans { Planner, empty_header_stays_empty, misfit_stops_every_plan, overflow_needs_a_cut }
+import ./plans { Planner, empty_header_stays_empty, misfit_stops_every_plan }
 import ./relations {
   Mention, breaks_nothing, includes, is_broken, is_forced, is_live_first, is_mentioned_first,
   is_missing, key_crosses, mentions_by, needs, stands_alone,
@@ -473,10 +473,7 @@ pub fn Ties.plan_split(
 
   // A second file would have to repeat a once-only item, or else go without part of the header.
   if has_any(planner.full_header, once_only) {
-    if planner.first_overflow() is some(place) {
-      proof overflow_needs_a_cut(planner, place)
-      fail @refusal_at(planner, place)
-    }
+    if planner.first_overflow() is some(place) { fail @refusal_at(planner, place) }
   } else if planner.first_misfit() is some(place) {
     proof misfit_stops_every_plan(planner, place)
     fail @refusal_at(planner, place)
@@ -539,9 +536,7 @@ fn Ties.files_for(self, planner: Planner, bounds: [Size]) -> List<File> {
   var load = planner.new_load(), files = List<File>()
   files.reserve(bounds.size - 1)
   for at in 1..bounds.size {
-    invariant load.has_header(planner.full_header, planner.sizes)
     invariant files.size == at - 1 and are_right(@split_of(planner), files, bounds)
-    invariant every file in files { file.is_inside(@size) }
 
     files.push(@file_for(planner, edit load, Span { start: bounds[at - 1], end: bounds[at] }))
   }

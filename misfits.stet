@@ -106,13 +106,7 @@ fn push_old(edit found: List<OldItem>, items: [Size], first_places: [Size?]) {
       == ((old found).has(each) or (items.has(each.item) and first_places[each.item] == each.place))
   }
 
-  for at, item in items {
-    invariant every each: OldItem {
-      found.has(each)
-        == ((old found).has(each)
-          or (items[..at].has(each.item) and first_places[each.item] == each.place))
-    }
-
+  for item in items {
     if first_places[item] is some(place) { found.push(OldItem { item, place }) }
   }
 }
@@ -135,11 +129,11 @@ fn Planner.estimate(
   var total: i128 = ceilings[largest.place], counted = largest.place
   spec var roots: [Size] = @owned[largest.place]
   for at, OldItem { item, place } in items {
+    // The total is a ceiling for the places that have been counted, and they need the items so far.
     invariant @can_hold(roots, total) and 0 <= total <= (at + 1) * (1 << 56)
     invariant counted < @owned.size
       and includes(roots, @owned[counted])
       and includes(roots, @owned[largest.place])
-    invariant every root in roots { root < @leads.size }
     invariant every i in 0..at { is_reached(@leads, roots, items[i].item) }
 
     if place == largest.place or place == counted { continue }

@@ -92,7 +92,6 @@ proof fn rest_is_smaller(sizes: [Size], whole: [Size], part: [Size], rest: [Size
 
   taken = whole.filter(item => part.has(item))
   part_is_no_larger(sizes, part, taken)
-  prove size_of(sizes, rest) + size_of(sizes, taken) == size_of(sizes, whole)
 }
 
 // The file of two closed sets is no larger than they are together.
@@ -105,7 +104,6 @@ proof fn union_holds(planner: Planner, parts: [Size], file: [Size], items: [Size
   claim planner.can_hold(items, size)
 
   part_is_no_larger(planner.sizes, file, parts)
-  prove planner.holds(file, items, size)
 }
 
 // Two files can be made into one, which only needs one header.
@@ -142,7 +140,6 @@ proof fn header_decides(planner: Planner, room: Int) {
 
   claim planner.can_hold([], size) and (size <= room or not planner.can_hold([], room))
 
-  prove planner.holds(planner.full_header, [], size)
   prove every file: List<Size> {
     if planner.holds(file, [], room) { size <= room }
   } by {
@@ -210,16 +207,13 @@ proof fn place_divides(
   claim planner.divides(place, before, new_items, items_of(old_items))
 
   own = planner.owned[place]
-  prove every item in new_items { not before.has(item) and after.has(item) }
   prove every other: List<Size> {
     if includes(other, own) and is_closed(planner.leads, other) { includes(other, new_items) }
   } by {
     both = either(other, before, planner.leads.size)
     prove is_closed(planner.leads, both) and includes(both, before) and includes(both, own)
-    prove includes(both, after)
   }
 
-  prove every item in new_items { is_reached(planner.leads, own, item) }
   prove every each in old_items {
     before.has(each.item) and is_reached(planner.leads, own, each.item)
   }
@@ -256,11 +250,6 @@ proof fn old_items_decide(
   prove every file: List<Size> {
     if planner.holds(file, old_items, ceiling) { planner.can_hold(own, ceiling + new_size) }
   } by {
-    prove every item in new_items {
-      every target in planner.leads[item] { planner.is_next(own, new_items, target) }
-    }
-
-    prove every item in own { planner.is_next(own, new_items, item) }
     union_holds(
       planner,
       file + new_items,

@@ -193,19 +193,6 @@ pub proof fn misfit_stops_every_plan(planner: Planner, place: Size) {
   }
 }
 
-// A single file for the whole list would have this stretch as a part.
-pub proof fn overflow_needs_a_cut(planner: Planner, place: Size) {
-  require place < planner.places.size, not planner.fits(0, place + 1)
-  claim every bounds: List<Size> { not planner.is_plan(bounds) or bounds.size > 2 }
-}
-
 pub proof fn empty_header_stays_empty(planner: Planner) {
   claim planner.full_header.is_empty() == (planner.header.size == 0)
-
-  if planner.header.size > 0 {
-    prove planner.full_header.has(planner.header[0])
-  } else if planner.full_header.size > 0 {
-    prove is_closed(planner.leads, planner.header) and includes(planner.header, planner.header)
-    prove is_reached(planner.leads, planner.header, planner.full_header[0])
-  }
 }
