@@ -29,7 +29,7 @@ None.
     few lines doesn't noticeably slow that.
 15. A refusal's reason is true of the list, and its message says the same.
 16. A million lines are refused in a few seconds if the header is once-only, or if they're running
-    totals that take turns, or long transactions and their uses. README.md says which lists are slow.
+    totals that take turns, or long transactions and their uses. README.md gives the exceptions.
 17. An importer can be released whether it says `must not panic`, `must only panic explicitly` or
     neither, if its positions are provably in its list.
 

@@ -54,8 +54,8 @@ test "files of at most three lines" {
 owns any of its lines. A long one can be repeated in very many files, so that the plan, and the time
 and memory that it takes, grow with the square of the list.
 
-To put a few lines that never change in every file, such as a format version, give their positions as
-the `header`. They count toward the limit, so there's nothing to add afterward.
+To put a few lines that never change in every file, such as a format version, give their positions
+as the `header`. They count toward the limit, so there's nothing to add afterward.
 
 ```stet
 test "every file has the version" {
@@ -87,9 +87,9 @@ test "every file has the version" {
   to fit in one file. So keep marked items, and those that need them, out of the header.
 
 If there's no plan, it fails with `TooLarge`. That names the earliest `place` that doesn't fit with
-the header. If the header is once-only, it names the place at which the one file goes over the limit,
-even if a later place is too large by itself. Its `reason` is the first of these that's true there,
-and its message says the same.
+the header. If the header is once-only, it names the place at which the one file goes over the
+limit, even if a later place is too large by itself. Its `reason` is the first of these that's true
+there, and its message says the same.
 
 | `reason` | What's wrong | Its `items`, with all that they need, in order |
 |-|-|-|
@@ -101,15 +101,16 @@ Sizes and the limit are from 0 to 2^56. demo/main.stet splits a log by its bytes
 `stet build demo/main.stet -o tmp/demo`, and run `tmp/demo`.
 
 ### Files aren't a replay of the log
-**Read each file afresh.** Replaying them in order, into one state, can bring back an old definition.
-A file holds the definitions that its own items need, even if an earlier file has replaced them. Say
-that a log defines x, opens a once-only transaction that uses x, defines x again, prints it and ends
-the transaction. At three lines each, its files hold [0, 2, 3] and [0, 1, 4]. So the log ends with
-the new x, but the files end with the old. That can happen with no marks too.
+**Read each file afresh.** Replaying them in order, into one state, can bring back an old
+definition. A file holds the definitions that its own items need, even if an earlier file has
+replaced them. Say that a log defines x, opens a once-only transaction that uses x, defines x again,
+prints it and ends the transaction. At three lines each, its files hold [0, 2, 3] and [0, 1, 4]. So
+the log ends with the new x, but the files end with the old. That can happen with no marks too.
 
 **A header's line stays in every file, even after it's replaced,** and doesn't bring its replacement
 along. If the column names are the header and then change, later files have only the old names. So
-leave them out of the header, and have each row use them. It then gets the names in force at that row.
+leave them out of the header, and have each row use them. It then gets the names in force at that
+row.
 
 ```stet
 fn row_keys(line: Str) -> Keys<Text> {
@@ -175,17 +176,21 @@ header of a few lines. What the header needs is repeated in every file too.
 
 **Ties between repeated items cost time in every file that repeats them.** Say that 300 definitions
 are repeated in 100,000 files. If each uses the one before, the plan takes about a second. If each
-uses all those before, there are 45,000 ties in each file, and the same plan takes ten times as long.
+uses all those before, there are 45,000 ties in each file, and the same plan takes ten times as
+long.
 
-A refusal usually takes time that grows only with the list and its keys, however much a plan of the
-earlier places would repeat. That's under a second for a million lines of running totals, or of long
-transactions and their uses, even if a thousand take turns. With a once-only header, it's always so.
+With a once-only header, a refusal's time grows only with the list and its keys. That's usually so
+of other refusals too, however much a plan of the earlier places would repeat. It's under a second
+for a million lines of running totals, or of long transactions and their uses, even if a thousand of
+those take turns.
 
-**Some refusals are still slow,** and may take as long as planning the earlier places would. That
-takes many lines that each need a lot by two different routes, and whose needs differ too much to
-share a file with their neighbors'. A million of these can take many minutes:
+**Some refusals are still slow,** and may take as long as planning the earlier places would. It
+happens when many lines each need a lot by more than one route, and their needs differ too much to
+share a file with their neighbors'. A million lines like these can take many minutes:
 - Transfers among thousands of accounts, where each line uses and introduces two balances.
-- More than about a dozen totals of totals in turn, such as "x = x + 1" and then "y = y + x".
+- More than about a dozen totals of totals in turn, each like "x = x + 1" and then "y = y + x".
+- As many long transactions in turn, if each is used both before it begins and while it's open, and
+  leaves room in a file for only one use.
 
 ## What's proved
 relations.stet defines "needs" for the proofs, and splits.stet defines groups, places and plans. The
@@ -247,11 +252,11 @@ are in its list, and can look up those that it gets back with no test. `must not
 - That a program with either `must` line is released (test/careful_callers.sh).
 - The demo.
 - Speed on items with thousands of keys (tests/wide.tests).
-- That a refusal is quick, for mixes of totals and transactions (tests/prompt.tests) and for lists of
-  up to a million items (test/long_refusals.stet). Both set a limit on the time.
+- That a refusal is quick, for mixes of totals and transactions (tests/prompt.tests) and for lists
+  of up to a million items (test/long_refusals.stet). Both set a limit on the time.
 - That a plan's time grows no faster than the ties in its files (tests/repeats.tests).
-- Other calls on a million items (test/long_lists.stet and test/long_plans.stet). Those scripts check
-  the answers and print the times, but set no limit on them.
+- Other calls on a million items (test/long_lists.stet and test/long_plans.stet). Those scripts
+  check the answers and print the times, but set no limit on them.
 
 The tests also compare the calls with a slow version that looks at every pair of items, and builds a
 file for every stretch.
