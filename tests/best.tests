@@ -31,6 +31,14 @@ test "the best cut comes with the items to repeat" {
     == Cut { gap: 1, carried: ["a"], prepend_to_second: [0], append_to_first: [] }
 }
 
+test "a cut's damage goes by its keys, and not by its repeats" {
+  found = ties("=t =t =t,?a,?b +a,+b")
+  expect found.best_cut(3, reach: 1)
+    == Cut { gap: 2, carried: ["t"], prepend_to_second: [0, 1], append_to_first: [2, 3] }
+  expect found.cut_at(3)
+    == Cut { gap: 3, carried: ["a", "b"], prepend_to_second: [], append_to_first: [3] }
+}
+
 test "no cut within reach is less damaging" (lines: Lines) {
   (found, model) = ties_and_model(lines)
   counts = List.filled_by(lines.size + 1, gap => model.crossing(gap).size)

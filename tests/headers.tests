@@ -25,6 +25,14 @@ test "a header from later in the list keeps its place" {
     == [file(0, 2, [0, 1, 3], [3], 3), file(2, 4, [2, 3], [], 2)]
 }
 
+test "a header may need a later item" {
+  expect plan("?x - - - +x", 3, header: [0]) == [
+    file(0, 2, [0, 1, 4], [4], 3),
+    file(2, 3, [0, 2, 4], [0, 4], 3),
+    file(3, 5, [0, 3, 4], [0], 3),
+  ]
+}
+
 test "a header that a file needs anyway counts once" {
   expect plan("+x ?x ?x ?x", 3, header: each([], [0]))
     == [file(0, 3, [0, 1, 2], [], 3), file(3, 4, [0, 3], [0], 2)]

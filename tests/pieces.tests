@@ -17,6 +17,13 @@ test "relations that overlap make one piece, and ones that are next to each othe
   expect pieces("=a =a =b =b") == [(0, 2), (2, 4)]
 }
 
+test "a transaction whose start is lost joins the next that reuses its id, and no later one" {
+  list = "=t - +t =t +t =t"
+  expect pieces(list) == [(0, 4), (4, 6)]
+  expect ties(list).missing_keys().is_empty()
+  expect ties(list).with_needs([0]) == [0, 2, 3]
+}
+
 test "the pieces join back into the list, and none contains a clean cut" (lines: Lines) {
   (found, model) = ties_and_model(lines)
   pieces = found.pieces()

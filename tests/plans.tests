@@ -44,6 +44,18 @@ test "a refusal can be printed" {
   expect "{refusal}" == "the items of place 1, with all that they need, are over the limit"
 }
 
+test "an item that's needed by two routes counts once" {
+  found = ties("+a ?a,+b ?a,+c ?b,?c -")
+  expect found.plan_split(8, [5, 1, 1, 1, 1])
+    == [file(0, 4, [0, 1, 2, 3], [], 8), file(4, 5, [4], [], 1)]
+  expect found.plan_split(7, [5, 1, 1, 1, 1]) fails TooLarge {
+    reason: :place_too_large,
+    place: 3,
+    items: [0, 1, 2, 3],
+    has_header: false,
+  }
+}
+
 test "a clean cut wins over a fuller first file" {
   expect plan("- - +x ?x ?x -", 4) == [file(0, 2, [0, 1], [], 2), file(2, 6, [2, 3, 4, 5], [], 4)]
 }
@@ -124,6 +136,11 @@ test "a refusal goes by a group's place, and not by where it starts" {
     items: [1],
     has_header: false,
   }
+}
+
+test "a moved group's keys count against a cut" {
+  // Files of [0, 2] and [1, 3] would repeat nothing either, but the cut between them carries t.
+  expect plan("- =t - =t", 3, [1]) == [file(0, 1, [0], [], 1), file(1, 4, [1, 2, 3], [], 3)]
 }
 
 test "marks may be out of order or have repeats" {

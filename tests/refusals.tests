@@ -1,12 +1,43 @@
 // A refusal has to send its reader to the real cause.
+import cleancuts { TooLarge }
 import ./model { Lines, ties_and_model }
 import ./notation { ties }
 import ./plan_model { outcome, places_in }
-import ./plans { Picks, positions_for, sizes_for }
+import ./plans { Picks, file, plan, positions_for, sizes_for }
 
 fn message(list: Str, limit: Size, sizes: [Size], marks: [Size] = [], header: [Size] = []) -> Text {
   _ = ties(list).plan_split(limit, sizes, marks, header) catch refusal { return "{refusal}" }
   "not refused"
+}
+
+test "twenty totals of totals in turn are refused at the first line that needs too much" {
+  // There are more of these than the search for a refusal has loads for.
+  round = List.filled_by(20, n => "?x{n},+x{n} ?y{n},?x{n},+y{n} ").join("")
+  list = round.repeat(50)
+  items: List<Size> = List.filled_by(62, n => n / 2 * 40 + n % 2)
+  expect plan(list, 60) fails TooLarge(refusal)
+    and refusal == TooLarge { reason: :place_too_large, place: 1201, items, has_header: false }
+  expect plan(list, 99) fails TooLarge { reason: :place_too_large, place: 1961, .. }
+  expect plan(list, 100).size == 649
+}
+
+test "a once-only header's refusal leaves out an item that's moved past its place" {
+  list = "- =t - - =t"
+  expect plan(list, 2, [0, 1], header: [0]) fails TooLarge {
+    reason: :once_only_header,
+    place: 3,
+    items: [0, 2, 3],
+    has_header: true,
+  }
+
+  expect plan(list, 3, [0, 1], header: [0]) fails TooLarge {
+    reason: :once_only_header,
+    place: 4,
+    items: [0, 1, 2, 3, 4],
+    has_header: true,
+  }
+
+  expect plan(list, 5, [0, 1], header: [0]) == [file(0, 5, [0, 1, 2, 3, 4], [], 5)]
 }
 
 test "a header that's too large by itself is blamed, and not place 0" {
