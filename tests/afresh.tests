@@ -1,20 +1,9 @@
 // These read a file as its user would, with no knowledge of the list that it came from. Leaving out
 // an introduction, or repeating one, mustn't hand a mention to another.
 import cleancuts { Ties }
-import ./model { Line, Lines, Model, Need, keys_of, ties_and_model }
+import ./lists { numbers }
+import ./model { Lines, keys_of, needs_afresh, needs_in_list, ties_and_model }
 import ./notation { ties }
-
-fn numbers(start: Size, end: Size) -> List<Size> { List.filled_by(end - start, n => start + n) }
-
-// What the items of a file need when it's read alone, by their numbers in the whole list.
-pub fn needs_afresh(lines: [Line], file: [Size]) -> List<Need> {
-  alone = Model.new(file.map(item => lines[item]))
-  alone.needs.map(need => Need { ..need, item: file[need.item], needed: file[need.needed] })
-}
-
-pub fn needs_in_list(model: Model, file: [Size]) -> List<Need> {
-  model.needs.filter(need => file.has(need.item))
-}
 
 test "a file keeps the introductions that would otherwise be mistaken for each other" {
   // Without item 1, the first use would refer forward to item 3.

@@ -1,8 +1,7 @@
 import cleancuts { Cut }
+import ./lists { numbers }
 import ./model { Lines, ties_and_model }
 import ./notation { ties }
-
-fn numbers(start: Size, end: Size) -> List<Size> { List.filled_by(end - start, n => start + n) }
 
 test "a clean cut repeats nothing" {
   gap = each(0, 2, 4)

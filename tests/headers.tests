@@ -1,8 +1,10 @@
 import cleancuts { TooLarge }
-import ./model { Lines, ties_and_model }
+import ./helpers { file, plan }
+import ./lists { numbers }
+import ./model { Lines }
 import ./notation { ties }
-import ./plan_model { best_plan, outcome }
-import ./plans { Picks, file, positions_for, plan, sizes_for }
+import ./plan_model { outcome }
+import ./requests { Picks, Request }
 
 test "every file holds the header, and it counts toward the limit" {
   expect plan("- - - - -", 3, header: [0])
@@ -92,7 +94,7 @@ test "a header that's once-only and too large by itself is refused for its size"
 
 test "a header of the largest sizes doesn't overflow" {
   largest = 1 << 56
-  all: List<Size> = List.filled_by(1000, item => item)
+  all = numbers(0, 1000)
   expect outcome(ties("- ".repeat(1000)), largest, List.filled(1000, largest), [], all)
     == :refused(TooLarge { reason: :header_too_large, place: 0, items: all, has_header: true })
 }
@@ -156,12 +158,8 @@ test "a plan with a header is the best of all plans, at every limit" (
   marked: List<u8>,
   named: List<u8>,
 ) {
-  (found, model) = ties_and_model(lines)
-  sizes = sizes_for(lines.size, picks)
-  marks = each([], positions_for(lines.size, marked))
-  header = positions_for(lines.size, named)
-  for limit in 0..=sizes.sum() {
-    expect outcome(found, limit, sizes, marks, header)
-      == best_plan(model, limit, sizes, marks, header)
+  request = Request.new(lines, picks, each([], marked), named)
+  for limit in 0..=request.sizes.sum() {
+    expect request.answer(limit) == request.model_answer(limit)
   }
 }

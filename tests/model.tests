@@ -98,3 +98,13 @@ pub fn Model.with_needs(self, selection: [Size]) -> List<Size> {
 pub fn ties_and_model(lines: [Line]) -> (Ties<Name>, Model) {
   (Ties.of(lines, keys_of), Model.new(lines))
 }
+
+// What the items of a file need when it's read alone, by their numbers in the whole list.
+pub fn needs_afresh(lines: [Line], file: [Size]) -> List<Need> {
+  alone = Model.new(file.map(item => lines[item]))
+  alone.needs.map(need => Need { ..need, item: file[need.item], needed: file[need.needed] })
+}
+
+pub fn needs_in_list(model: Model, file: [Size]) -> List<Need> {
+  model.needs.filter(need => file.has(need.item))
+}

@@ -1,20 +1,12 @@
-import cleancuts { File, Span, TooLarge }
-import ./afresh { needs_afresh, needs_in_list }
-import ./model { Lines, ties_and_model }
+import cleancuts { TooLarge }
+import ./helpers { file, plan }
+import ./lists { numbers }
+import ./model { Lines, needs_afresh, needs_in_list }
 import ./notation { ties }
-import ./plan_model { best_plan, outcome }
+import ./plan_model { outcome }
+import ./requests { Picks, Request }
 
 const largest = 1 << 56
-
-pub fn file(start: Size, end: Size, items: [Size], repeats: [Size], size: Size) -> File {
-  File { stretch: Span { start, end }, items, repeats, size }
-}
-
-// Plans a list whose items all have size 1.
-pub fn plan(list: Str, limit: Size, marks: [Size] = [], header: [Size] = []) -> List<File> {
-  found = ties(list)
-  found.plan_split(limit, List.filled(found.size, 1), marks, header)
-}
 
 test "a file may be exactly at the limit, and its repeats count" {
   expect ties("+x ?x ?x ?x -").plan_split(21, [10, 4, 4, 4, 7])
@@ -94,7 +86,7 @@ test "the largest sizes don't overflow" {
   expect outcome(ties("=a ".repeat(1000)), largest, sizes, []) == :refused(TooLarge {
     reason: :place_too_large,
     place: 0,
-    items: List.filled_by(1000, item => item),
+    items: numbers(0, 1000),
     has_header: false,
   })
 }
@@ -147,26 +139,14 @@ test "marks may be out of order or have repeats" {
   expect plan("=a =b =a =b", 2, [3, 0, 3]) == [file(0, 3, [0, 2], [], 2), file(3, 4, [1, 3], [], 2)]
 }
 
-pub type Picks = [u8; 14]
-
-pub fn sizes_for(count: Size, picks: Picks) -> List<Size> {
-  List.filled_by(count, item => (Int(picks[item]) + 1) % 4)
-}
-
-pub fn positions_for(count: Size, picks: [u8]) -> List<Size> {
-  if count == 0 { [] } else { picks.first_items(3).map(pick => Int(pick) % count) }
-}
-
 test "a plan is the best of all plans, at every limit" (
   lines: Lines,
   picks: Picks,
   marked: List<u8>,
 ) {
-  (found, model) = ties_and_model(lines)
-  sizes = sizes_for(lines.size, picks)
-  marks = each([], positions_for(lines.size, marked))
-  for limit in 0..=sizes.sum() {
-    expect outcome(found, limit, sizes, marks) == best_plan(model, limit, sizes, marks)
+  request = Request.new(lines, picks, each([], marked), named: [])
+  for limit in 0..=request.sizes.sum() {
+    expect request.answer(limit) == request.model_answer(limit)
   }
 }
 
@@ -176,12 +156,10 @@ test "no item is lost or replayed twice, and each file reads as it did in the li
   marked: List<u8>,
   named: List<u8>,
 ) {
-  (found, model) = ties_and_model(lines)
-  sizes = sizes_for(lines.size, picks)
-  marks = positions_for(lines.size, marked)
-  header = each([], positions_for(lines.size, named))
+  request = Request.new(lines, picks, marked, each([], named))
+  Request { model, sizes, marks, header, .. } = request
   for limit in 0..=sizes.sum() {
-    :planned(files) = outcome(found, limit, sizes, marks, header) else continue
+    :planned(files) = request.answer(limit) else continue
     for item in 0..lines.size {
       holders = files.filter(part => part.items.has(item))
       expect holders.count(holder => not holder.repeats.has(item)) == 1

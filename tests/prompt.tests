@@ -1,6 +1,6 @@
 // A refusal's time goes by the list, however much a plan of the earlier places would repeat.
 import cleancuts { Keys, Ties }
-import tasks
+import ./helpers { within_cpu_time }
 import ./notation { keys_in }
 import ./plan_model { outcome }
 
@@ -92,8 +92,6 @@ test "a refusal is quick, whichever strands take turns before it" (
   var sizes: List<Size> = List.filled(found.size, 1)
   sizes[last] = limit + 1
 
-  // A test counts CPU time in steps, so this limit is the same on every machine.
-  limits = tasks.Limits { cpu: :total(10us * found.size) }
-  answer = tasks.isolated(() => outcome(found, limit, sizes, marks, header), limits: limits)
+  answer = within_cpu_time(10us * found.size, () => outcome(found, limit, sizes, marks, header))
   expect answer is :refused(refusal) and (refusal.place == last or kind is :once_only)
 }

@@ -1,9 +1,11 @@
 // A refusal has to send its reader to the real cause.
 import cleancuts { TooLarge }
-import ./model { Lines, ties_and_model }
+import ./helpers { file, plan }
+import ./lists { numbers }
+import ./model { Lines }
 import ./notation { ties }
-import ./plan_model { outcome, places_in }
-import ./plans { Picks, file, plan, positions_for, sizes_for }
+import ./plan_model { places_in }
+import ./requests { Picks, Request }
 
 fn message(list: Str, limit: Size, sizes: [Size], marks: [Size] = [], header: [Size] = []) -> Text {
   _ = ties(list).plan_split(limit, sizes, marks, header) catch refusal { return "{refusal}" }
@@ -65,14 +67,12 @@ test "a refusal's message is the first of the three that's true of the list" (
   marked: List<u8>,
   named: List<u8>,
 ) {
-  (found, model) = ties_and_model(lines)
-  sizes = sizes_for(lines.size, picks)
-  marks = each([], positions_for(lines.size, marked))
-  header = each([], positions_for(lines.size, named))
+  request = Request.new(lines, picks, each([], marked), each([], named))
+  Request { model, sizes, marks, header, .. } = request
   places = places_in(model, marks)
-  all: List<Size> = List.filled_by(lines.size, item => item)
+  all = numbers(0, lines.size)
   for limit in 0..=sizes.sum() {
-    :refused(refusal) = outcome(found, limit, sizes, marks, header) else continue
+    :refused(refusal) = request.answer(limit) else continue
     place = refusal.place
     own = all.filter(item => places[item] == place)
     if model.with_needs(header).sum(item => sizes[item]) > limit {

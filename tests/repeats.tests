@@ -1,6 +1,6 @@
 // A plan's time goes by the list, its files' items, and the ties between the items of each file.
 import cleancuts { Keys, Ties }
-import tasks
+import ./helpers { within_cpu_time }
 
 const definitions = 60
 const uses = 3000
@@ -19,9 +19,6 @@ test "repeated definitions slow a plan by no more than their ties" {
   found = log_of(reach)
   sizes: List<Size> = List.filled(found.size, 1)
   steps = found.size + uses / 10 * (definitions * (1 + reach) + 20)
-
-  // A test counts CPU time in steps, so this limit is the same on every machine.
-  limits = tasks.Limits { cpu: :total(1us * steps / 5) }
-  files = tasks.isolated(() => found.plan_split(definitions + 10, sizes), limits: limits)
+  files = within_cpu_time(1us * steps / 5, () => found.plan_split(definitions + 10, sizes))
   expect files.size == uses / 10 and files.all(file => file.items.size == definitions + 10)
 }

@@ -1,5 +1,5 @@
 // What README.md warns of, and the way round it that it shows.
-import ./plans { plan }
+import ./helpers { plan }
 
 test "the last file may hold an old definition, though an earlier file has the new one" {
   expect plan("+x +t,?x +x ?x =t", 3, [1]).map(file => file.items) == [[0, 2, 3], [0, 1, 4]]

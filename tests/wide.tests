@@ -1,13 +1,10 @@
 // A call's time goes by its answer, however many other keys the items in that answer have.
 import cleancuts { Cut, Keys, Span, Ties }
-import tasks
+import ./helpers { within_cpu_time }
 import ./model { Line, Lines, Name, keys_of, ties_and_model }
 
-// A test counts CPU time in steps, so this limit is the same on every machine. It's enough for a
-// few items, but not for looking at `width` keys.
-fn quickly(call: concurrent fn()) {
-  tasks.isolated(call, limits: tasks.Limits { cpu: :total(200us) })
-}
+// This is time enough for a few items, but not for looking at `width` keys.
+fn quickly(call: concurrent fn()) { within_cpu_time(200us, call) }
 
 const width = 3000
 
