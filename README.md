@@ -251,10 +251,10 @@ are in its list, and can look up those that it gets back with no test. `must not
 - That a refusal's message says what its `reason` does, and names the header if there is one.
 - That a program with either `must` line is released (test/careful_callers.sh).
 - The demo.
-- Speed on items with thousands of keys (tests/wide.tests).
-- That a refusal is quick, for mixes of totals and transactions (tests/prompt.tests) and for lists
+- Speed on items with thousands of keys (tests/speed_of_wide_items.tests).
+- That a refusal is quick, for mixes of totals and transactions (tests/speed_of_refusals.tests) and for lists
   of up to a million items (test/long_refusals.stet). Both set a limit on the time.
-- That a plan's time grows no faster than the ties in its files (tests/repeats.tests).
+- That a plan's time grows no faster than the ties in its files (tests/speed_of_plans.tests).
 - Other calls on a million items (test/long_lists.stet and test/long_plans.stet). Those scripts
   check the answers and print the times, but set no limit on them.
 

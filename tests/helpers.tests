@@ -3,6 +3,9 @@ import cleancuts { File, Span }
 import tasks
 import ./notation { ties }
 
+// The largest size or limit.
+pub const largest = 1 << 56
+
 pub fn file(start: Size, end: Size, items: [Size], repeats: [Size], size: Size) -> File {
   File { stretch: Span { start, end }, items, repeats, size }
 }

@@ -1,51 +1,17 @@
-import cleancuts { TooLarge }
-import ./helpers { file, plan }
-import ./lists { numbers }
+// Plans that are made. Those with a header are in headers.tests, and refusals in refusals.tests.
+import ./helpers { file, largest, plan }
 import ./model { Lines, needs_afresh, needs_in_list }
 import ./notation { ties }
-import ./plan_model { outcome }
 import ./requests { Picks, Request }
-
-const largest = 1 << 56
 
 test "a file may be exactly at the limit, and its repeats count" {
   expect ties("+x ?x ?x ?x -").plan_split(21, [10, 4, 4, 4, 7])
     == [file(0, 3, [0, 1, 2], [], 18), file(3, 5, [0, 3, 4], [0], 21)]
 }
 
-test "a refusal names the earliest place that doesn't fit, and what it needs" {
-  expect ties("+x ?x ?x ?x -").plan_split(13, [10, 4, 4, 4, 7]) fails TooLarge {
-    reason: :place_too_large,
-    place: 1,
-    items: [0, 1],
-    has_header: false,
-  }
-}
-
-test "a line that's over the limit by itself is refused" {
-  expect ties("- - -").plan_split(8, [1, 9, 1]) fails TooLarge {
-    reason: :place_too_large,
-    place: 1,
-    items: [1],
-    has_header: false,
-  }
-}
-
-test "a refusal can be printed" {
-  refusal = TooLarge { reason: :place_too_large, place: 1, items: [0, 1], has_header: false }
-  expect "{refusal}" == "the items of place 1, with all that they need, are over the limit"
-}
-
 test "an item that's needed by two routes counts once" {
-  found = ties("+a ?a,+b ?a,+c ?b,?c -")
-  expect found.plan_split(8, [5, 1, 1, 1, 1])
+  expect ties("+a ?a,+b ?a,+c ?b,?c -").plan_split(8, [5, 1, 1, 1, 1])
     == [file(0, 4, [0, 1, 2, 3], [], 8), file(4, 5, [4], [], 1)]
-  expect found.plan_split(7, [5, 1, 1, 1, 1]) fails TooLarge {
-    reason: :place_too_large,
-    place: 3,
-    items: [0, 1, 2, 3],
-    has_header: false,
-  }
 }
 
 test "a clean cut wins over a fuller first file" {
@@ -82,13 +48,6 @@ test "the largest sizes don't overflow" {
   sizes: List<Size> = List.filled(1000, largest)
   expect ties("- ".repeat(1000)).plan_split(largest, sizes)
     == List.filled_by(1000, item => file(item, item + 1, [item], [], largest))
-
-  expect outcome(ties("=a ".repeat(1000)), largest, sizes, []) == :refused(TooLarge {
-    reason: :place_too_large,
-    place: 0,
-    items: numbers(0, 1000),
-    has_header: false,
-  })
 }
 
 test "a once-only transaction goes whole to the file in which it ends" {
@@ -104,30 +63,6 @@ test "once-only transactions that overlap, or use the same definition, are moved
 test "an item that needs a once-only item, even indirectly, is in its group" {
   expect plan("+x - ?x,+y - ?y", 3, [0])
     == [file(0, 4, [1, 3], [], 2), file(4, 5, [0, 2, 4], [], 3)]
-  expect plan("+x - ?x,+y - ?y", 2, [0]) fails TooLarge {
-    reason: :place_too_large,
-    place: 4,
-    items: [0, 2, 4],
-    has_header: false,
-  }
-}
-
-test "two once-only items are in one group if a third needs them both" {
-  expect plan("+x ?x,?y - +y -", 2, [0, 3]) fails TooLarge {
-    reason: :place_too_large,
-    place: 3,
-    items: [0, 1, 3],
-    has_header: false,
-  }
-}
-
-test "a refusal goes by a group's place, and not by where it starts" {
-  expect ties("=a - =a").plan_split(1, [1, 2, 1], [0]) fails TooLarge {
-    reason: :place_too_large,
-    place: 1,
-    items: [1],
-    has_header: false,
-  }
 }
 
 test "a moved group's keys count against a cut" {

@@ -1,15 +1,38 @@
-// A refusal has to send its reader to the real cause.
+// A refusal has to send its reader to the real cause. The drawn tests in plans.tests and
+// headers.tests compare every answer with the slow model's, so they cover refusals too.
 import cleancuts { TooLarge }
-import ./helpers { file, plan }
+import ./helpers { file, largest, plan }
 import ./lists { numbers }
 import ./model { Lines }
 import ./notation { ties }
-import ./plan_model { places_in }
+import ./plan_model { outcome, places_in }
 import ./requests { Picks, Request }
 
-fn message(list: Str, limit: Size, sizes: [Size], marks: [Size] = [], header: [Size] = []) -> Text {
-  _ = ties(list).plan_split(limit, sizes, marks, header) catch refusal { return "{refusal}" }
-  "not refused"
+test "a refusal names the earliest place that doesn't fit, and what it needs" {
+  expect ties("+x ?x ?x ?x -").plan_split(13, [10, 4, 4, 4, 7]) fails TooLarge {
+    reason: :place_too_large,
+    place: 1,
+    items: [0, 1],
+    has_header: false,
+  }
+}
+
+test "a line that's over the limit by itself is refused" {
+  expect ties("- - -").plan_split(8, [1, 9, 1]) fails TooLarge {
+    reason: :place_too_large,
+    place: 1,
+    items: [1],
+    has_header: false,
+  }
+}
+
+test "a refusal names an item once, though it's needed by two routes" {
+  expect ties("+a ?a,+b ?a,+c ?b,?c -").plan_split(7, [5, 1, 1, 1, 1]) fails TooLarge {
+    reason: :place_too_large,
+    place: 3,
+    items: [0, 1, 2, 3],
+    has_header: false,
+  }
 }
 
 test "twenty totals of totals in turn are refused at the first line that needs too much" {
@@ -21,6 +44,137 @@ test "twenty totals of totals in turn are refused at the first line that needs t
     and refusal == TooLarge { reason: :place_too_large, place: 1201, items, has_header: false }
   expect plan(list, 99) fails TooLarge { reason: :place_too_large, place: 1961, .. }
   expect plan(list, 100).size == 649
+}
+
+test "a place of the largest sizes doesn't overflow" {
+  sizes: List<Size> = List.filled(1000, largest)
+  expect outcome(ties("=a ".repeat(1000)), largest, sizes, []) == :refused(TooLarge {
+    reason: :place_too_large,
+    place: 0,
+    items: numbers(0, 1000),
+    has_header: false,
+  })
+}
+
+// With once-only items.
+
+test "a refusal names a whole group, with the items that need it indirectly" {
+  expect plan("+x - ?x,+y - ?y", 2, [0]) fails TooLarge {
+    reason: :place_too_large,
+    place: 4,
+    items: [0, 2, 4],
+    has_header: false,
+  }
+}
+
+test "two once-only items are in one group if a third needs them both" {
+  expect plan("+x ?x,?y - +y -", 2, [0, 3]) fails TooLarge {
+    reason: :place_too_large,
+    place: 3,
+    items: [0, 1, 3],
+    has_header: false,
+  }
+}
+
+test "a refusal goes by a group's place, and not by where it starts" {
+  expect ties("=a - =a").plan_split(1, [1, 2, 1], [0]) fails TooLarge {
+    reason: :place_too_large,
+    place: 1,
+    items: [1],
+    has_header: false,
+  }
+}
+
+// With a header.
+
+test "a refusal names the earliest place that doesn't fit with the header, and the items of both" {
+  expect ties("- - - -").plan_split(8, [5, 1, 4, 1], header: [0]) fails TooLarge {
+    reason: :place_too_large,
+    place: 2,
+    items: [0, 2],
+    has_header: true,
+  }
+
+  expect ties("- - -").plan_split(8, [1, 1, 9], header: [2]) fails TooLarge {
+    reason: :header_too_large,
+    place: 0,
+    items: [0, 2],
+    has_header: true,
+  }
+}
+
+test "a header that's too large by itself is refused at place 0, even if that has no items" {
+  expect ties("=a =a -").plan_split(8, [1, 1, 9], [0], header: [2]) fails TooLarge {
+    reason: :header_too_large,
+    place: 0,
+    items: [2],
+    has_header: true,
+  }
+}
+
+test "a header of the largest sizes doesn't overflow" {
+  all = numbers(0, 1000)
+  expect outcome(ties("- ".repeat(1000)), largest, List.filled(1000, largest), [], all)
+    == :refused(TooLarge { reason: :header_too_large, place: 0, items: all, has_header: true })
+}
+
+// With a once-only header.
+
+test "a header that's once-only and too large by itself is refused for its size" {
+  expect plan("=t =t =t - - -", 2, [0], header: [1]) fails TooLarge {
+    reason: :header_too_large,
+    place: 0,
+    items: [0, 1, 2],
+    has_header: true,
+  }
+}
+
+test "a header that's marked, or needs a marked item, is refused rather than repeated" {
+  expect plan("- - - - -", 3, [0], header: [0]) fails TooLarge {
+    reason: :once_only_header,
+    place: 3,
+    items: [0, 1, 2, 3],
+    has_header: true,
+  }
+
+  expect plan("=t =t =t - - -", 4, [0], header: [1]) fails TooLarge {
+    reason: :once_only_header,
+    place: 4,
+    items: [0, 1, 2, 3, 4],
+    has_header: true,
+  }
+
+  expect plan("- - - +x ?x", 3, [3], header: [4]) fails TooLarge {
+    reason: :once_only_header,
+    place: 1,
+    items: [0, 1, 3, 4],
+    has_header: true,
+  }
+}
+
+test "if a once-only header's file is full at a place that doesn't fit alone, the place is blamed" {
+  expect ties("- - - -").plan_split(3, [1, 1, 9, 1], [0], header: [0]) fails TooLarge {
+    reason: :place_too_large,
+    place: 2,
+    items: [0, 2],
+    has_header: true,
+  }
+}
+
+test "a once-only header is refused where its file is full, even if a later place is too large" {
+  expect ties("- - - -").plan_split(2, [1, 1, 1, 2], [0], header: [0]) fails TooLarge {
+    reason: :once_only_header,
+    place: 2,
+    items: [0, 1, 2],
+    has_header: true,
+  }
+
+  expect ties("- - - - -").plan_split(3, [1, 1, 1, 1, 9], [0], header: [0]) fails TooLarge {
+    reason: :once_only_header,
+    place: 3,
+    items: [0, 1, 2, 3],
+    has_header: true,
+  }
 }
 
 test "a once-only header's refusal leaves out an item that's moved past its place" {
@@ -40,6 +194,13 @@ test "a once-only header's refusal leaves out an item that's moved past its plac
   }
 
   expect plan(list, 5, [0, 1], header: [0]) == [file(0, 5, [0, 1, 2, 3, 4], [], 5)]
+}
+
+// Its message.
+
+fn message(list: Str, limit: Size, sizes: [Size], marks: [Size] = [], header: [Size] = []) -> Text {
+  _ = ties(list).plan_split(limit, sizes, marks, header) catch refusal { return "{refusal}" }
+  "not refused"
 }
 
 test "a header that's too large by itself is blamed, and not place 0" {

@@ -9,18 +9,18 @@ fn quickly(call: concurrent fn()) { within_cpu_time(200us, call) }
 const width = 3000
 
 // Its first line defines thousands of names, and the other two use just one of them.
-fn log_with_header() -> Ties<Int> {
-  header = Keys<Int> { introduces: List.filled_by(width, name => name) }
-  Ties.of([header, Keys { uses: [7] }, Keys { uses: [7] }], keys => keys)
+fn log_with_wide_first_line() -> Ties<Int> {
+  first = Keys<Int> { introduces: List.filled_by(width, name => name) }
+  Ties.of([first, Keys { uses: [7] }, Keys { uses: [7] }], keys => keys)
 }
 
-test "a line's needs are found quickly, though its header defines thousands of other names" {
-  found = log_with_header()
+test "a line's needs are found quickly, though the first line defines thousands of other names" {
+  found = log_with_wide_first_line()
   quickly(() => { expect found.with_needs([2]) == [0, 2] })
 }
 
-test "a cut is described quickly, though its header defines thousands of other names" {
-  found = log_with_header()
+test "a cut is described quickly, though the first line defines thousands of other names" {
+  found = log_with_wide_first_line()
   cut = Cut<Int> { gap: 2, carried: [7], prepend_to_second: [0], append_to_first: [] }
   quickly(() => { expect found.cut_at(2) == cut })
 }
