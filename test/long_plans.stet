@@ -1,24 +1,10 @@
 // Plans lists of a million items, in the shapes that would make a careless version take n * n
 // steps. It prints how long each took.
-import cleancuts { Builder, File, Keys, Ties, TooLarge }
+import cleancuts { File, Keys, Ties, TooLarge }
+import ./checks { Wrong, check, timed }
+import /tests/lists { numbers, ones, ties_of }
 
 const size = 1_000_000
-
-data Wrong { what: Text }
-
-fn check(what: Str, is_right: Bool) {
-  if not is_right { fail Wrong { what } }
-}
-
-fn ties_of(keys_of: fn(Int) -> Keys<Text>) -> Ties<Text> {
-  var builder = Builder<Text>.new()
-  for item in 0..size { builder.add(keys_of(item)) }
-  builder.finish()
-}
-
-fn numbers(start: Size, end: Size) -> List<Size> { List.filled_by(end - start, n => start + n) }
-
-fn ones() -> List<Size> { List.filled(size, 1) }
 
 fn planned(
   name: Str,
@@ -27,9 +13,7 @@ fn planned(
   marks: [Size] = [],
   header: [Size] = [],
 ) -> List<File> {
-  start = Clock.monotonic()
-  files = ties.plan_split(limit, ones(), marks, header)
-  Console.print("{name}: {files.size} files in {(Clock.monotonic() - start).ms()} ms")
+  files = timed("{name}, at limit {limit}", () => ties.plan_split(limit, ones(size), marks, header))
   check("{name}: within the limit", files.all(file => file.size == file.items.size <= limit))
   check(
     "{name}: each is owned once",
@@ -48,18 +32,15 @@ fn refused(
   marks: [Size] = [],
   header: [Size] = [],
 ) -> TooLarge {
-  start = Clock.monotonic()
-  _ = ties.plan_split(limit, sizes, marks, header) catch refusal {
-    Console.print("{name}: refused in {(Clock.monotonic() - start).ms()} ms")
-    return refusal
-  }
-
-  fail Wrong { what: "{name}: not refused" }
+  timed("{name}, refused", () => {
+    _ = ties.plan_split(limit, sizes, marks, header) catch refusal { return refusal }
+    fail Wrong { what: "{name}: not refused" }
+  })
 }
 
 // A hundred tables, and then transactions of four lines, with five open at a time.
 fn busy_log() {
-  ties = ties_of(item => {
+  ties = ties_of(size, item => {
     if item < 100 { return Keys { introduces: ["table {item}"] } }
     id = item / 20 * 5 + item % 5
     Keys { uses: ["table {id % 100}"], shares: ["transaction {id}"] }
@@ -87,17 +68,17 @@ fn busy_log() {
     planned("one line named a million times", ties, 25, header: again).size > 100_000,
   )
 
-  refusal = refused("a once-only header", ties, 100_200, ones(), marks, header: [size - 1])
+  refusal = refused("a once-only header", ties, 100_200, ones(size), marks, header: [size - 1])
   check("refused where the one file is full", 100_000 < refusal.place < 100_300)
 }
 
 fn one_transaction() {
-  ties = ties_of(_ => Keys { shares: ["all"] })
+  ties = lists.one_transaction(size)
   all = numbers(0, size)
   for (marks, place) in [(numbers(0, 0), 0), (numbers(0, 1), size - 1), (all, size - 1)] {
     name = "one transaction with {marks.size} marks"
     check("one file", planned(name, ties, size, marks).size == 1)
-    refusal = refused(name, ties, size - 1, ones(), marks)
+    refusal = refused(name, ties, size - 1, ones(size), marks)
     check("all of it is named", refusal.place == place and refusal.items == all)
   }
 }
@@ -105,8 +86,9 @@ fn one_transaction() {
 // Two unmarked transactions take turns with blank lines. If the last line fitted, the plan would
 // repeat them in a great many files.
 fn late_refusal() {
-  ties = ties_of(item => if item % 2 == 0 { Keys { shares: ["{item % 4}"] } } else { Keys {} })
-  var sizes = ones()
+  ties =
+    ties_of(size, item => if item % 2 == 0 { Keys { shares: ["{item % 4}"] } } else { Keys {} })
+  var sizes = ones(size)
   sizes[size - 1] = size
   for limit in [size / 4, size / 2 + 10] {
     refusal = refused("two unmarked transactions", ties, limit, sizes)
@@ -116,30 +98,25 @@ fn late_refusal() {
 
 // A header of one line needs half the list, and leaves room for just one other line in each file.
 fn header_with_many_needs() {
-  ties = ties_of(item => if item % 2 == 0 { Keys { shares: ["all"] } } else { Keys {} })
+  ties = ties_of(size, item => if item % 2 == 0 { Keys { shares: ["all"] } } else { Keys {} })
   check("one file", planned("a header with many needs", ties, size, header: [0]).size == 1)
 
-  var sizes = ones()
+  var sizes = ones(size)
   sizes[size - 1] = 2
   refusal = refused("a header with many needs", ties, size / 2 + 1, sizes, header: [0])
   check("the last line is named", refusal.place == size - 1 and refusal.items.size == size / 2 + 1)
 }
 
 fn chain_of_definitions() {
-  ties = ties_of(_ => Keys { uses: ["x"], introduces: ["x"] })
+  ties = lists.chain_of_definitions(size)
   check("one file", planned("a chain", ties, size).size == 1)
   check("one file", planned("a chain, marked", ties, size, [0]).size == 1)
-  check("refused halfway", refused("a chain", ties, size / 2, ones()).place == size / 2)
+  check("refused halfway", refused("a chain", ties, size / 2, ones(size)).place == size / 2)
 }
 
-// The first line defines every name, and each of the others uses the same one.
-fn large_header() {
-  ties = ties_of(item => {
-    if item > 0 { return Keys { uses: ["name 7"] } }
-    Keys { introduces: List.filled_by(size, n => "name {n}") }
-  })
-
-  check("a file for each use", planned("a large header", ties, 2).size == size - 1)
+fn wide_first_line() {
+  ties = lists.wide_first_line(size)
+  check("a file for each use", planned("a wide first line", ties, 2).size == size - 1)
 }
 
 // 300 definitions and then a million uses of the last. The files are the same whether each
@@ -147,22 +124,8 @@ fn large_header() {
 // file.
 fn repeated_definitions() {
   for reach in [1, 300] {
-    var builder = Builder<Int>.new()
-    for item in 0..300 {
-      builder.add(Keys {
-        introduces: [item],
-        uses: List.filled_by(min(reach, item), n => item - 1 - n),
-      })
-    }
-
-    for _ in 0..size { builder.add(Keys { uses: [299] }) }
-
-    ties = builder.finish()
-    start = Clock.monotonic()
-    files = ties.plan_split(310, List.filled(ties.size, 1))
-    Console.print(
-      "definitions that use {reach}: {files.size} files in {(Clock.monotonic() - start).ms()} ms"
-    )
+    ties = lists.definitions_and_uses(300, reach, size)
+    files = timed("definitions that use {reach}", () => ties.plan_split(310, ones(ties.size)))
     check("a file for each ten uses", files.size == size / 10)
     for at, file in files {
       check(
@@ -179,6 +142,6 @@ fn main() {
   late_refusal()
   header_with_many_needs()
   chain_of_definitions()
-  large_header()
+  wide_first_line()
   repeated_definitions()
 }

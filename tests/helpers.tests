@@ -1,6 +1,7 @@
 // Helpers that several test files use.
 import cleancuts { File, Span }
 import tasks
+import ./lists { ones }
 import ./notation { ties }
 
 // The largest size or limit.
@@ -13,7 +14,7 @@ pub fn file(start: Size, end: Size, items: [Size], repeats: [Size], size: Size) 
 // Plans a list whose items all have size 1.
 pub fn plan(list: Str, limit: Size, marks: [Size] = [], header: [Size] = []) -> List<File> {
   found = ties(list)
-  found.plan_split(limit, List.filled(found.size, 1), marks, header)
+  found.plan_split(limit, ones(found.size), marks, header)
 }
 
 // Fails if the call takes more CPU time than this. A test counts that time in steps, so the limit

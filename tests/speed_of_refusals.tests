@@ -1,6 +1,7 @@
 // A refusal's time goes by the list, however much a plan of the earlier places would repeat.
 import cleancuts { Keys, Ties }
 import ./helpers { within_cpu_time }
+import ./lists { ones }
 import ./notation { keys_in }
 import ./plan_model { outcome }
 
@@ -89,7 +90,7 @@ test "a refusal is quick, whichever strands take turns before it" (
   ends: List<Size> =
     List.filled_by(strands.size * 2, n => last - 1 - n) + List.filled_by(strands.size, n => 1 + n)
   limit = (ends.map(item => found.with_needs(header + [item]).size).max() else 0) + Int(room)
-  var sizes: List<Size> = List.filled(found.size, 1)
+  var sizes = ones(found.size)
   sizes[last] = limit + 1
 
   answer = within_cpu_time(10us * found.size, () => outcome(found, limit, sizes, marks, header))
