@@ -1,8 +1,8 @@
 // Plans lists of a million items, in the shapes that would make a careless version take n * n
-// steps. It prints how long each took.
-import cleancuts { File, Keys, Ties, TooLarge }
-import ./checks { Wrong, check, timed }
-import /tests/lists { numbers, ones, ties_of }
+// steps. It prints how long each took. Refusals are in long_refusals.stet.
+import cleancuts { File, Ties }
+import ./checks { check, timed }
+import /tests/lists { numbers, ones }
 
 const size = 1_000_000
 
@@ -24,28 +24,8 @@ fn planned(
   files
 }
 
-fn refused(
-  name: Str,
-  ties: Ties<Text>,
-  limit: Size,
-  sizes: [Size],
-  marks: [Size] = [],
-  header: [Size] = [],
-) -> TooLarge {
-  timed("{name}, refused", () => {
-    _ = ties.plan_split(limit, sizes, marks, header) catch refusal { return refusal }
-    fail Wrong { what: "{name}: not refused" }
-  })
-}
-
-// A hundred tables, and then transactions of four lines, with five open at a time.
 fn busy_log() {
-  ties = ties_of(size, item => {
-    if item < 100 { return Keys { introduces: ["table {item}"] } }
-    id = item / 20 * 5 + item % 5
-    Keys { uses: ["table {id % 100}"], shares: ["transaction {id}"] }
-  })
-
+  ties = lists.busy_log(size)
   marks = numbers(100, size)
   check("ten files", planned("a log", ties, 100_200).size == 10)
   check("ten files", planned("a log, marked", ties, 100_200, marks).size == 10)
@@ -67,51 +47,26 @@ fn busy_log() {
     "many files",
     planned("one line named a million times", ties, 25, header: again).size > 100_000,
   )
-
-  refusal = refused("a once-only header", ties, 100_200, ones(size), marks, header: [size - 1])
-  check("refused where the one file is full", 100_000 < refusal.place < 100_300)
 }
 
 fn one_transaction() {
   ties = lists.one_transaction(size)
-  all = numbers(0, size)
-  for (marks, place) in [(numbers(0, 0), 0), (numbers(0, 1), size - 1), (all, size - 1)] {
-    name = "one transaction with {marks.size} marks"
-    check("one file", planned(name, ties, size, marks).size == 1)
-    refusal = refused(name, ties, size - 1, ones(size), marks)
-    check("all of it is named", refusal.place == place and refusal.items == all)
+  for count in [0, 1, size] {
+    files = planned("one transaction with {count} marks", ties, size, numbers(0, count))
+    check("one file", files.size == 1)
   }
 }
 
-// Two unmarked transactions take turns with blank lines. If the last line fitted, the plan would
-// repeat them in a great many files.
-fn late_refusal() {
-  ties =
-    ties_of(size, item => if item % 2 == 0 { Keys { shares: ["{item % 4}"] } } else { Keys {} })
-  var sizes = ones(size)
-  sizes[size - 1] = size
-  for limit in [size / 4, size / 2 + 10] {
-    refusal = refused("two unmarked transactions", ties, limit, sizes)
-    check("the last line is named", refusal.place == size - 1 and refusal.items == [size - 1])
-  }
-}
-
-// A header of one line needs half the list, and leaves room for just one other line in each file.
+// A header of one line needs half the list.
 fn header_with_many_needs() {
-  ties = ties_of(size, item => if item % 2 == 0 { Keys { shares: ["all"] } } else { Keys {} })
+  ties = lists.transaction_among_blanks(size)
   check("one file", planned("a header with many needs", ties, size, header: [0]).size == 1)
-
-  var sizes = ones(size)
-  sizes[size - 1] = 2
-  refusal = refused("a header with many needs", ties, size / 2 + 1, sizes, header: [0])
-  check("the last line is named", refusal.place == size - 1 and refusal.items.size == size / 2 + 1)
 }
 
 fn chain_of_definitions() {
   ties = lists.chain_of_definitions(size)
   check("one file", planned("a chain", ties, size).size == 1)
   check("one file", planned("a chain, marked", ties, size, [0]).size == 1)
-  check("refused halfway", refused("a chain", ties, size / 2, ones(size)).place == size / 2)
 }
 
 fn wide_first_line() {
@@ -139,7 +94,6 @@ fn repeated_definitions() {
 fn main() {
   busy_log()
   one_transaction()
-  late_refusal()
   header_with_many_needs()
   chain_of_definitions()
   wide_first_line()

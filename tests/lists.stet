@@ -14,7 +14,21 @@ pub fn ties_of<K: Key + Copy + Owned>(count: Size, keys_of: fn(Int) -> Keys<K>) 
   builder.finish()
 }
 
+// A hundred tables, and then transactions of four lines, with five open at a time.
+pub fn busy_log(count: Size) -> Ties<Text> {
+  ties_of(count, item => {
+    if item < 100 { return Keys { introduces: ["table {item}"] } }
+    id = item / 20 * 5 + item % 5
+    Keys { uses: ["table {id % 100}"], shares: ["transaction {id}"] }
+  })
+}
+
 pub fn one_transaction(count: Size) -> Ties<Text> { ties_of(count, _ => Keys { shares: ["all"] }) }
+
+// The even lines are one transaction, and the odd ones are blank.
+pub fn transaction_among_blanks(count: Size) -> Ties<Text> {
+  ties_of(count, item => if item % 2 == 0 { Keys { shares: ["all"] } } else { Keys {} })
+}
 
 // Every line is "x = x + 1".
 pub fn chain_of_definitions(count: Size) -> Ties<Text> {
