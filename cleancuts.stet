@@ -21,7 +21,7 @@ import ./relations {
   is_missing, key_crosses, mentions_by, needs, stands_alone,
 }
 import ./splits {
-  Split, are_grouped, are_places, covers, is_no_worse, is_once_only, size_of, splits_no_group,
+  Split, are_grouped, are_places, covers, is_no_worse_plan, is_once_only, size_of, splits_no_group,
 }
 
 // The keys that one item mentions. An item needs every item that introduces or shares one of its
@@ -128,7 +128,7 @@ pub fn Builder.finish(take self) -> Ties<K> {
   claim result.size == (old self).lives.item_count() and result.mentions() == old @lives.mentions
 
   size = @lives.item_count()
-  gaps = Gaps.new(size, @lives.stretches())
+  gaps = Gaps.new(size, @lives.extents())
   leads = @lives.leads()
   Ties { size, lives: take @lives, gaps, leads }
 }
@@ -138,13 +138,13 @@ pub type Ties<K: Key + Copy + Owned> {
   // The number of items.
   pub readonly size: Size,
   lives: Lives<K>,
-  // It has a stretch for each life.
+  // It has an extent for each life.
   gaps: Gaps,
   // Following these from an item finds all that it needs.
   leads: List<List<Size>>,
 }
   claim @size == @lives.item_count() and @lives.is_between_items()
-  claim @gaps.counts.size == @size + 1 and @lives.are_stretches(@gaps.stretches)
+  claim @gaps.counts.size == @size + 1 and @lives.are_extents(@gaps.extents)
   claim @leads.size == @size and are_valid(@leads)
   claim every items: List<Size> { is_closed(@leads, items) == stands_alone(@mentions(), items) }
 
@@ -209,7 +209,7 @@ pub fn Ties.carried(self, gap: Size) -> List<K> {
   crossing = @gaps.crossing(gap)
   keys = crossing.map(life => @lives.all[life].key)
   prove every i, key in keys { key_crosses(@mentions(), key, gap) } by {
-    crossed_is_broken(@lives, @gaps.stretches, crossing[i], gap)
+    crossed_is_broken(@lives, @gaps.extents, crossing[i], gap)
   }
 
   prove every at in 0..@mentions().size {
@@ -217,13 +217,13 @@ pub fn Ties.carried(self, gap: Size) -> List<K> {
       if is_broken(@mentions(), at, needed, gap) { keys.has(@mentions()[at].key) }
     }
   } by {
-    broken_is_crossed(@lives, @gaps.stretches, at, needed, gap)
+    broken_is_crossed(@lives, @gaps.extents, at, needed, gap)
   }
 
   prove every j in 0..keys.size {
     every i in 0..j { is_live_first(@mentions(), keys[i], keys[j], gap) }
   } by {
-    lives_are_in_order(@lives, @gaps.stretches, crossing[i], crossing[j], gap)
+    lives_are_in_order(@lives, @gaps.extents, crossing[i], crossing[j], gap)
   }
 
   keys
@@ -351,7 +351,9 @@ pub fn Ties.best_gap(self, wanted: Size, reach: Size) -> Size? {
   claim terminates
   claim if result is some(found) { 0 < found < @size and (found - wanted).abs() <= reach }
   claim every gap in 1..@size {
-    if (gap - wanted).abs() <= reach { result is some(found) and @is_no_worse(found, gap, wanted) }
+    if (gap - wanted).abs() <= reach {
+      result is some(found) and @is_no_more_damaging(found, gap, wanted)
+    }
   }
 
   var best: Size? = none
@@ -454,7 +456,7 @@ pub fn Ties.plan_split(
 
   claim if succeeds {
     every other: List<Size> {
-      if split.is_plan(other) { is_no_worse(@gaps.counts, bounds_of(result), other) }
+      if split.is_plan(other) { is_no_worse_plan(@gaps.counts, bounds_of(result), other) }
     }
   }
 
@@ -606,7 +608,7 @@ pub fn Ties.missing_keys(self) -> List<K> {
 internal spec fn Ties.mentions(self) -> [Mention<K>] { @lives.mentions }
 
 // Whether a gap has fewer live keys than another, or as many and is nearer, or else isn't later.
-spec fn Ties.is_no_worse(self, gap: Int, other: Int, wanted: Int) -> Bool {
+spec fn Ties.is_no_more_damaging(self, gap: Int, other: Int, wanted: Int) -> Bool {
   0 <= gap <= @size
     and 0 <= other <= @size
     and (@live_count(gap), (gap - wanted).abs(), gap)

@@ -1,30 +1,31 @@
-// Counts and finds the stretches that cross each gap of a list. It knows nothing about keys.
+// Counts and finds the extents that cross each gap of a list. It knows nothing about keys.
 
-// A stretch runs from one item to the same or a later one, and crosses the gaps between them.
-pub data Stretch { first: Size, last: Size } where first <= last
+// An extent runs from its first item to its last, which it includes. It crosses the gaps between
+// them.
+pub data Extent { first: Size, last: Size } where first <= last
 
-pub spec fn Stretch.crosses(self, gap: Int) -> Bool { @first < gap <= @last }
+pub spec fn Extent.crosses(self, gap: Int) -> Bool { @first < gap <= @last }
 
 pub type Gaps {
   // They're in the order of their first items.
-  pub readonly stretches: List<Stretch>,
-  // A Fenwick tree of maximums: no stretch from `block_start(at)` to `at` ends after
-  // `furthest[at]`. It lets a search pass over the stretches that ended before its gap.
+  pub readonly extents: List<Extent>,
+  // A Fenwick tree of maximums: no extent from `block_start(at)` to `at` ends after
+  // `furthest[at]`. It lets a search pass over the extents that ended before its gap.
   furthest: List<Size>,
-  // How many stretches cross each gap, from 0 to the list's size.
+  // How many extents cross each gap, from 0 to the list's size.
   pub readonly counts: List<Int>,
   // The gaps that nothing crosses, in order. They include both ends of the list.
   pub readonly clean: List<Size>,
 }
-  claim are_in_order(@stretches)
-  claim @furthest.size == @stretches.size and bounds_blocks(@furthest, @stretches)
-  claim every gap, count in @counts { count == @stretches.count(stretch => stretch.crosses(gap)) }
+  claim are_in_order(@extents)
+  claim @furthest.size == @extents.size and bounds_blocks(@furthest, @extents)
+  claim every gap, count in @counts { count == @extents.count(extent => extent.crosses(gap)) }
   claim lists_zeros(@clean, @counts)
   claim @clean.size > 0 and @clean[0] == 0 and @clean[@clean.size - 1] == @counts.size - 1
 
-pub spec fn are_in_order(stretches: [Stretch]) -> Bool {
-  every j in 0..stretches.size {
-    every i in 0..j { stretches[i].first <= stretches[j].first }
+pub spec fn are_in_order(extents: [Extent]) -> Bool {
+  every j in 0..extents.size {
+    every i in 0..j { extents[i].first <= extents[j].first }
   }
 }
 
@@ -34,9 +35,9 @@ pub spec fn is_rising(numbers: [Size]) -> Bool {
   }
 }
 
-spec fn bounds_blocks(furthest: [Size], stretches: [Stretch]) -> Bool {
-  furthest.size <= stretches.size and every at, bound in furthest {
-    every i in block_start(at)..at + 1 { stretches[i].last <= bound }
+spec fn bounds_blocks(furthest: [Size], extents: [Extent]) -> Bool {
+  furthest.size <= extents.size and every at, bound in furthest {
+    every i in block_start(at)..at + 1 { extents[i].last <= bound }
   }
 }
 
@@ -46,38 +47,38 @@ spec fn lists_zeros(found: [Size], counts: [Int]) -> Bool {
     and every gap, count in counts { count != 0 or found.has(gap) }
 }
 
-pub fn Gaps.new(size: Size, take stretches: List<Stretch>) -> Gaps {
-  proved require are_in_order(stretches) and every stretch in stretches { stretch.last < size }
-  claim result.stretches == old stretches and result.counts.size == size + 1
+pub fn Gaps.new(size: Size, take extents: List<Extent>) -> Gaps {
+  proved require are_in_order(extents) and every extent in extents { extent.last < size }
+  claim result.extents == old extents and result.counts.size == size + 1
 
-  counts = crossing_counts(size, stretches)
-  furthest = furthest_ends(stretches)
+  counts = crossing_counts(size, extents)
+  furthest = furthest_ends(extents)
   clean = zeros(counts)
-  Gaps { stretches, furthest, counts, clean }
+  Gaps { extents, furthest, counts, clean }
 }
 
-fn crossing_counts(size: Size, stretches: [Stretch]) -> List<Int> {
-  proved require every stretch in stretches { stretch.last < size }
+fn crossing_counts(size: Size, extents: [Extent]) -> List<Int> {
+  proved require every extent in extents { extent.last < size }
   claim result.size == size + 1
-  claim every gap, count in result { count == stretches.count(stretch => stretch.crosses(gap)) }
+  claim every gap, count in result { count == extents.count(extent => extent.crosses(gap)) }
 
-  // For each item, the stretches that start there, less those that end there.
+  // For each item, the extents that start there, less those that end there.
   var changes = List.filled(size, 0)
-  for at, stretch in stretches {
+  for at, extent in extents {
     invariant every item in 0..size {
       changes[item]
-        == stretches[..at].count(each => each.crosses(item + 1))
-          - stretches[..at].count(each => each.crosses(item))
+        == extents[..at].count(each => each.crosses(item + 1))
+          - extents[..at].count(each => each.crosses(item))
     }
 
-    changes[stretch.first] += 1
-    changes[stretch.last] -= 1
+    changes[extent.first] += 1
+    changes[extent.last] -= 1
   }
 
   var counts: List<Int> = [0]
   for item in 0..size {
     invariant counts.size == item + 1
-    invariant every gap, count in counts { count == stretches.count(each => each.crosses(gap)) }
+    invariant every gap, count in counts { count == extents.count(each => each.crosses(gap)) }
 
     counts.push(counts[item] + changes[item])
   }
@@ -102,17 +103,17 @@ fn block_start(at: Size) -> Size {
   at & (at + 1)
 }
 
-fn furthest_ends(stretches: [Stretch]) -> List<Size> {
-  claim result.size == stretches.size and bounds_blocks(result, stretches)
+fn furthest_ends(extents: [Extent]) -> List<Size> {
+  claim result.size == extents.size and bounds_blocks(result, extents)
 
   var furthest = List<Size>()
-  for at, stretch in stretches {
-    invariant furthest.size == at and bounds_blocks(furthest, stretches)
+  for at, extent in extents {
+    invariant furthest.size == at and bounds_blocks(furthest, extents)
 
     // The rest of this block is made of smaller blocks, which are done.
-    var last = stretch.last, end = at
+    var last = extent.last, end = at
     while end > block_start(at) {
-      invariant 0 <= end <= at and every i in end..at + 1 { stretches[i].last <= last }
+      invariant 0 <= end <= at and every i in end..at + 1 { extents[i].last <= last }
 
       last = max(last, furthest[end - 1])
       end = block_start(end - 1)
@@ -124,21 +125,21 @@ fn furthest_ends(stretches: [Stretch]) -> List<Size> {
   furthest
 }
 
-// Returns the positions of the stretches that cross a gap, in order.
+// Returns the positions of the extents that cross a gap, in order.
 pub fn Gaps.crossing(self, gap: Size) -> List<Size> {
   claim is_rising(result)
-  claim every at in result { at < @stretches.size and @stretches[at].crosses(gap) }
-  claim every at, stretch in @stretches { not stretch.crosses(gap) or result.has(at) }
-  claim result.size == @stretches.count(stretch => stretch.crosses(gap))
+  claim every at in result { at < @extents.size and @extents[at].crosses(gap) }
+  claim every at, extent in @extents { not extent.crosses(gap) or result.has(at) }
+  claim result.size == @extents.count(extent => extent.crosses(gap))
 
-  var found = List<Size>(), end = @stretches.partition_point(stretch => stretch.first < gap)
+  var found = List<Size>(), end = @extents.partition_point(extent => extent.first < gap)
   while end > 0 {
-    invariant every at in found { end <= at < @stretches.size and @stretches[at].crosses(gap) }
-    invariant every at in end..@stretches.size { not @stretches[at].crosses(gap) or found.has(at) }
-    invariant found.size == @stretches[end..].count(stretch => stretch.crosses(gap))
+    invariant every at in found { end <= at < @extents.size and @extents[at].crosses(gap) }
+    invariant every at in end..@extents.size { not @extents[at].crosses(gap) or found.has(at) }
+    invariant found.size == @extents[end..].count(extent => extent.crosses(gap))
 
     at = end - 1
-    if @stretches[at].last >= gap { found.push(at) }
+    if @extents[at].last >= gap { found.push(at) }
     end = if @furthest[at] < gap { block_start(at) } else { at }
   }
 

@@ -3,7 +3,7 @@
 
 part proofs/lives
 
-import ./gaps { Stretch, are_in_order, is_rising }
+import ./gaps { Extent, are_in_order, is_rising }
 import ./leads { are_valid, is_closed }
 import ./relations {
   Mention, Role, introductions, is_broken, is_live, is_live_first, is_mentioned_first, is_missing,
@@ -109,16 +109,16 @@ pub fn Lives.end_item(edit self) {
 }
 
 // For each life, the items from its first mention to its last. If nothing provides a life, its
-// stretch crosses no gap.
-pub fn Lives.stretches(self) -> List<Stretch> {
-  claim @are_stretches(result) and are_in_order(result)
+// extent crosses no gap.
+pub fn Lives.extents(self) -> List<Extent> {
+  claim @are_extents(result) and are_in_order(result)
   claim if @is_between_items() {
-    every stretch in result { stretch.last < @item_count() }
+    every extent in result { extent.last < @item_count() }
   }
 
   @all.map(life => {
     first = @links[life.first].item
-    Stretch { first, last: if life.last_provider is none { first } else { @links[life.last].item } }
+    Extent { first, last: if life.last_provider is none { first } else { @links[life.last].item } }
   })
 }
 

@@ -13,7 +13,7 @@ import ./gaps { is_rising }
 import ./leads { are_valid, follow, is_closed, is_reached }
 import ./loads { Load, adds_only_needs }
 import ./relations { includes }
-import ./splits { covers, is_as_good, is_no_worse, size_of }
+import ./splits { covers, is_as_good, is_no_worse_plan, size_of }
 
 pub type Planner {
   pub readonly leads: [List<Size>],
@@ -135,7 +135,7 @@ pub fn Planner.bounds(self, counts: [Int]) -> List<Size> {
   claim terminates
   claim @is_plan(result)
   claim every other: List<Size> {
-    if @is_plan(other) { is_no_worse(counts, result, other) }
+    if @is_plan(other) { is_no_worse_plan(counts, result, other) }
   }
 
   var load = @new_load(), bounds: List<Size> = [0]
@@ -151,7 +151,7 @@ pub fn Planner.bounds(self, counts: [Int]) -> List<Size> {
   }
 
   prove every other: List<Size> {
-    if @is_plan(other) { is_no_worse(counts, bounds, other) }
+    if @is_plan(other) { is_no_worse_plan(counts, bounds, other) }
   } by {
     course_is_best(self, counts, earliest, bounds, other)
   }

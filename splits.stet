@@ -75,7 +75,7 @@ pub spec fn is_as_good(counts: [Int], gap: Int, other: Int) -> Bool {
 
 // Whether one plan has fewer files than another. If they have as many, then wherever their nth
 // files start together, its own has to end at least as well. That includes where they first differ.
-pub spec fn is_no_worse(counts: [Int], bounds: [Size], other: [Size]) -> Bool {
+pub spec fn is_no_worse_plan(counts: [Int], bounds: [Size], other: [Size]) -> Bool {
   bounds.size < other.size
     or (bounds.size == other.size and every at in 1..bounds.size {
       if bounds[at - 1] == other[at - 1] { is_as_good(counts, bounds[at], other[at]) }

@@ -140,16 +140,16 @@ proof fn renumbering_keeps_item_needs(
 }
 
 // Where a mention goes in `kept(mentions, file)`.
-spec fn place(mentions: [Mention<Text>], file: [Size], at: Int) -> Int {
+spec fn kept_position(mentions: [Mention<Text>], file: [Size], at: Int) -> Int {
   require 0 <= at <= mentions.size
 
   kept(mentions[..at], file).size
 }
 
-proof fn is_at_its_place(mentions: [Mention<Text>], file: [Size], at: Int) {
+proof fn is_at_kept_position(mentions: [Mention<Text>], file: [Size], at: Int) {
   require 0 <= at < mentions.size, file.has(mentions[at].item)
 
-  spec there = place(mentions, file, at)
+  spec there = kept_position(mentions, file, at)
 
   claim there < kept(mentions, file).size and kept(mentions, file)[there] == mentions[at]
   claim kept(mentions, file)[..there + 1] == kept(mentions[..at + 1], file)
@@ -162,7 +162,7 @@ proof fn is_at_its_place(mentions: [Mention<Text>], file: [Size], at: Int) {
 spec fn source(mentions: [Mention<Text>], file: [Size], there: Int) -> Int {
   require 0 <= there < kept(mentions, file).size
   claim 0 <= result < mentions.size and file.has(mentions[result].item)
-  claim place(mentions, file, result) == there
+  claim kept_position(mentions, file, result) == there
 
   earlier = mentions[..mentions.size - 1]
   if there < kept(earlier, file).size { source(earlier, file, there) } else { earlier.size }
@@ -203,15 +203,15 @@ proof fn dropping_keeps_needs(mentions: [Mention<Text>], file: [Size], at: Int, 
   require file.has(mentions[at].item), file.has(mentions[needed].item)
 
   spec part = kept(mentions, file)
-  spec from = place(mentions, file, at)
-  spec to = place(mentions, file, needed)
+  spec from = kept_position(mentions, file, at)
+  spec to = kept_position(mentions, file, needed)
 
   claim from < part.size and part[from] == mentions[at]
   claim to < part.size and part[to] == mentions[needed]
   claim needs(part, from, to) == needs(mentions, at, needed)
 
-  is_at_its_place(mentions, file, at)
-  is_at_its_place(mentions, file, needed)
+  is_at_kept_position(mentions, file, at)
+  is_at_kept_position(mentions, file, needed)
   if mentions[at].key == mentions[needed].key {
     dropping_keeps_meanings(mentions, file, min(at, needed), max(at, needed), mentions[at].key)
   }

@@ -7,9 +7,9 @@ proof fn uncrossed_is_clean<K: Key + Copy + Owned>(ties: Ties<K>, gap: Int) {
   claim (ties.gaps.counts[gap] == 0) == breaks_nothing(ties.mentions(), gap)
 
   mentions = ties.mentions()
-  stretches = ties.gaps.stretches
-  if stretches.find_where(stretch => stretch.crosses(gap)) is some(life) {
-    crossed_is_broken(ties.lives, stretches, life, gap)
+  extents = ties.gaps.extents
+  if extents.find_where(extent => extent.crosses(gap)) is some(life) {
+    crossed_is_broken(ties.lives, extents, life, gap)
   } else {
     prove every at in 0..mentions.size {
       every needed in 0..mentions.size { not is_broken(mentions, at, needed, gap) }
@@ -41,7 +41,7 @@ spec fn mends<K: Key + Copy + Owned>(mentions: [Mention<K>], gap: Int, items: [S
 
 // A life that crosses has its first mention in the first part, and its last in the second.
 proof fn both_parts_need_provider<K: Key + Copy + Owned>(ties: Ties<K>, gap: Size, n: Size) {
-  require n < ties.lives.all.size, ties.gaps.stretches[n].crosses(gap)
+  require n < ties.lives.all.size, ties.gaps.extents[n].crosses(gap)
   claim ties.lives.all[n].last_provider is some(provider)
     and ties.both_parts_need(gap, ties.lives.links[provider].item)
 
@@ -56,7 +56,7 @@ proof fn both_parts_need_provider<K: Key + Copy + Owned>(ties: Ties<K>, gap: Siz
 proof fn providers_mend<K: Key + Copy + Owned>(ties: Ties<K>, gap: Size, items: [Size]) {
   require stands_alone(ties.mentions(), items)
   require every n, life in ties.lives.all {
-    if ties.gaps.stretches[n].crosses(gap) and life.last_provider is some(provider) {
+    if ties.gaps.extents[n].crosses(gap) and life.last_provider is some(provider) {
       items.has(ties.lives.links[provider].item)
     }
   }

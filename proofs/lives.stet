@@ -84,10 +84,10 @@ pub spec fn Lives.is_between_items(self) -> Bool {
   every link in @links { link.item < @starts.size - 1 }
 }
 
-pub spec fn Lives.are_stretches(self, stretches: [Stretch]) -> Bool {
-  stretches.size == @all.size and every n, life in @all {
-    stretches[n].first == @links[life.first].item
-      and stretches[n].last
+pub spec fn Lives.are_extents(self, extents: [Extent]) -> Bool {
+  extents.size == @all.size and every n, life in @all {
+    extents[n].first == @links[life.first].item
+      and extents[n].last
         == @links[if life.last_provider is none { life.first } else { life.last }].item
   }
 }
@@ -99,26 +99,26 @@ proof fn needs_are_within_lives<K: Key + Copy + Owned>(lives: Lives<K>, at: Int,
       and lives.mentions[needed].role is not :use)
 }
 
-// A relation that a cut breaks is in a life whose stretch crosses the cut.
+// A relation that a cut breaks is in a life whose extent crosses the cut.
 pub proof fn broken_is_crossed<K: Key + Copy + Owned>(
   lives: Lives<K>,
-  stretches: [Stretch],
+  extents: [Extent],
   at: Int,
   needed: Int,
   gap: Int,
 ) {
-  require lives.are_stretches(stretches), is_broken(lives.mentions, at, needed, gap)
-  claim stretches[lives.links[at].life].crosses(gap)
+  require lives.are_extents(extents), is_broken(lives.mentions, at, needed, gap)
+  claim extents[lives.links[at].life].crosses(gap)
 }
 
-// If a life's stretch crosses a cut, one of its ends is cut off from its last provider.
+// If a life's extent crosses a cut, one of its ends is cut off from its last provider.
 pub proof fn crossed_is_broken<K: Key + Copy + Owned>(
   lives: Lives<K>,
-  stretches: [Stretch],
+  extents: [Extent],
   n: Int,
   gap: Int,
 ) {
-  require lives.are_stretches(stretches), 0 <= n < stretches.size, stretches[n].crosses(gap)
+  require lives.are_extents(extents), 0 <= n < extents.size, extents[n].crosses(gap)
   claim key_crosses(lives.mentions, lives.all[n].key, gap)
 
   life = lives.all[n]
@@ -132,17 +132,17 @@ pub proof fn crossed_is_broken<K: Key + Copy + Owned>(
 // Of two lives that cross a cut, the earlier in `all` has the earlier first mention.
 pub proof fn lives_are_in_order<K: Key + Copy + Owned>(
   lives: Lives<K>,
-  stretches: [Stretch],
+  extents: [Extent],
   n: Int,
   later: Int,
   gap: Int,
 ) {
-  require lives.are_stretches(stretches), 0 <= n < later < stretches.size
-  require stretches[n].crosses(gap), stretches[later].crosses(gap)
+  require lives.are_extents(extents), 0 <= n < later < extents.size
+  require extents[n].crosses(gap), extents[later].crosses(gap)
   claim is_live_first(lives.mentions, lives.all[n].key, lives.all[later].key, gap)
 
   first = lives.all[n].first
-  live_is_crossing(lives, stretches, first, gap)
+  live_is_crossing(lives, extents, first, gap)
   prove every at in 0..first + 1 {
     lives.mentions[at].key != lives.all[later].key or not is_live(lives.mentions, at, gap)
   }
@@ -150,12 +150,12 @@ pub proof fn lives_are_in_order<K: Key + Copy + Owned>(
 
 proof fn live_is_crossing<K: Key + Copy + Owned>(
   lives: Lives<K>,
-  stretches: [Stretch],
+  extents: [Extent],
   at: Int,
   gap: Int,
 ) {
-  require lives.are_stretches(stretches), 0 <= at < lives.links.size
-  claim is_live(lives.mentions, at, gap) == stretches[lives.links[at].life].crosses(gap)
+  require lives.are_extents(extents), 0 <= at < lives.links.size
+  claim is_live(lives.mentions, at, gap) == extents[lives.links[at].life].crosses(gap)
 }
 
 // Only an introduction ends a life, so a life with no provider has all of its key's mentions.

@@ -168,7 +168,7 @@ proof fn course_is_best(
 ) {
   require planner.are_earliest(earliest), planner.is_on_course(counts, earliest, bounds)
   require bounds.size == earliest.size, planner.is_plan(other)
-  claim is_no_worse(counts, bounds, other)
+  claim is_no_worse_plan(counts, bounds, other)
 
   if other.size < earliest.size {
     none_is_earlier(planner, earliest, other, other.size - 1)
