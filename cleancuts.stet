@@ -8,7 +8,7 @@ pub module
 
 part proofs/cleancuts, proofs/splits
 
-import ./gaps { Gaps, is_rising }
+import ./gaps { Gaps }
 import ./leads { are_valid, follow, is_closed }
 import ./lives {
   Lives, broken_is_crossed, crossed_is_broken, lives_are_in_order, unprovided_are_missing,
@@ -16,12 +16,13 @@ import ./lives {
 import ./loads { Load }
 import ./places { all_but, are_partners, is_joined, last_of_groups, leads_to_mark, partners_of }
 import ./plans { Planner, empty_header_stays_empty, misfit_stops_every_plan }
+import ./positions { includes, is_rising, size_of }
 import ./relations {
-  Mention, breaks_nothing, includes, is_broken, is_forced, is_live_first, is_mentioned_first,
-  is_missing, key_crosses, mentions_by, needs, stands_alone,
+  Mention, breaks_nothing, is_broken, is_forced, is_live_first, is_mentioned_first, is_missing,
+  key_crosses, mentions_by, needs, stands_alone,
 }
 import ./splits {
-  Split, are_grouped, are_places, covers, is_no_worse_plan, is_once_only, size_of, splits_no_group,
+  Split, are_grouped, are_places, covers, is_no_worse_plan, is_once_only, splits_no_group,
 }
 
 // The keys that one item mentions. An item needs every item that introduces or shares one of its

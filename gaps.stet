@@ -1,5 +1,7 @@
 // Counts and finds the extents that cross each gap of a list. It knows nothing about keys.
 
+import ./positions { is_rising }
+
 // An extent runs from its first item to its last, which it includes. It crosses the gaps between
 // them.
 pub data Extent { first: Size, last: Size } where first <= last
@@ -26,12 +28,6 @@ pub type Gaps {
 pub spec fn are_in_order(extents: [Extent]) -> Bool {
   every j in 0..extents.size {
     every i in 0..j { extents[i].first <= extents[j].first }
-  }
-}
-
-pub spec fn is_rising(numbers: [Size]) -> Bool {
-  every j in 0..numbers.size {
-    every i in 0..j { numbers[i] < numbers[j] }
   }
 }
 

@@ -4,8 +4,7 @@
 
 part proofs/leads
 
-import ./gaps { is_rising }
-import ./relations { includes }
+import ./positions { includes, is_rising }
 
 // Whether each item's leads are in the list, and none of them is repeated.
 pub spec fn are_valid(leads: [List<Size>]) -> Bool {

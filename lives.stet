@@ -3,12 +3,14 @@
 
 part proofs/lives
 
-import ./gaps { Extent, are_in_order, is_rising }
+import ./gaps { Extent, are_in_order }
 import ./leads { are_valid, is_closed }
+import ./positions { is_rising }
 import ./relations {
-  Mention, Role, introductions, is_broken, is_live, is_live_first, is_mentioned_first, is_missing,
+  Mention, introductions, is_broken, is_live, is_live_first, is_mentioned_first, is_missing,
   key_crosses, meaning, mentions_by, needs, stands_alone,
 }
+import ./roles { Role }
 
 pub data Life<K: Key + Copy + Owned> {
   key: K,

@@ -1,9 +1,7 @@
 // Keeps the size of a file as items are added to its header, each with all that it leads to.
 
-import ./gaps { is_rising }
 import ./leads { are_valid, is_closed }
-import ./relations { includes }
-import ./splits { size_of }
+import ./positions { includes, is_rising, size_of }
 
 pub type Load {
   // The header's come first, and then the others in the order in which they were found.

@@ -2,9 +2,8 @@
 
 part proofs/places
 
-import ./gaps { is_rising }
 import ./leads { are_valid, follow, is_closed, is_reached }
-import ./relations { includes }
+import ./positions { includes, is_rising }
 
 // For each item, those that it's directly in a group with. A lead to a once-only item comes from
 // another, and joins the two in both directions.

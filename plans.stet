@@ -9,11 +9,10 @@
 
 part misfits, proofs/misfits, proofs/plans
 
-import ./gaps { is_rising }
 import ./leads { are_valid, follow, is_closed, is_reached }
 import ./loads { Load, adds_only_needs }
-import ./relations { includes }
-import ./splits { covers, is_as_good, is_no_worse_plan, size_of }
+import ./positions { includes, is_rising, size_of }
+import ./splits { covers, is_as_good, is_no_worse_plan }
 
 pub type Planner {
   pub readonly leads: [List<Size>],

@@ -7,11 +7,11 @@ must not panic
 part proofs/afresh
 
 import ./cleancuts { Cut, Keys, Span, Ties, items_in, mentions_in, mentions_of }
-import ./gaps { is_rising }
+import ./positions { is_rising }
 import ./relations {
-  Mention, Role, breaks_nothing, introductions, is_broken, meaning, mentions_by, needs,
-  stands_alone,
+  Mention, breaks_nothing, introductions, is_broken, meaning, mentions_by, needs, stands_alone,
 }
+import ./roles { Role }
 
 // A generic function is only proved for the types that it's called with. These two keep every call
 // proved for Text and Int keys, whatever the demo and the scripts happen to use.

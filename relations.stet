@@ -1,7 +1,8 @@
 // What it means for items to be related. The package's claims are written in these terms, which are
-// never compiled and share nothing with the code that they judge.
+// never compiled. They share only the type Role with the code that they judge.
 
-pub type Role = use | introduce | share
+import ./positions { includes }
+import ./roles { Role }
 
 // A list is described by all its mentions of keys, in order.
 pub data Mention<K: Key + Copy + Owned> { item: Size, key: K, role: Role }
@@ -108,10 +109,6 @@ pub spec fn stands_alone<K: Key + Copy + Owned>(mentions: [Mention<K>], items: [
       }
     }
   }
-}
-
-pub spec fn includes(items: [Size], part: [Size]) -> Bool {
-  every item in part { items.has(item) }
 }
 
 // Whether no selection that includes `selected` can stand alone without this item.

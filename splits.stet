@@ -1,8 +1,8 @@
-// What a plan has to be. Like those in relations.stet, these terms are never compiled, and share
-// nothing with the code that they judge.
+// What a plan has to be. These terms are never compiled, and share nothing with the code that they
+// judge.
 
-import ./gaps { is_rising }
-import ./relations { Mention, includes, needs, stands_alone }
+import ./positions { includes, is_rising, size_of }
+import ./relations { Mention, needs, stands_alone }
 
 // Whether an item is marked or needs one that is, so that nothing stands alone with it but no mark.
 pub spec fn is_once_only<K: Key + Copy + Owned>(
@@ -55,10 +55,6 @@ pub spec fn are_places<K: Key + Copy + Owned>(
       and are_grouped(mentions, marks, place, item)
       and every later in place + 1..places.size { not are_grouped(mentions, marks, later, item) }
   }
-}
-
-pub spec fn size_of(sizes: [Size], items: [Size]) -> Int {
-  items.sum(item => sizes.get(item) else 0)
 }
 
 // Whether a file has every item whose place is in `start..end`.
