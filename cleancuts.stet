@@ -14,9 +14,9 @@ import ./lives {
   Lives, broken_is_crossed, crossed_is_broken, lives_are_in_order, unprovided_are_missing,
 }
 import ./loads { Load }
-import ./places { all_but, are_partners, is_joined, last_of_groups, leads_to_mark, partners_of }
+import ./places { are_partners, is_joined, last_of_groups, leads_to_mark, partners_of }
 import ./plans { Planner, empty_header_stays_empty, misfit_stops_every_plan }
-import ./positions { includes, is_rising, size_of }
+import ./positions { all_but, includes, is_rising, items_in, positions_where, size_of }
 import ./relations {
   Mention, breaks_nothing, is_broken, is_forced, is_live_first, is_mentioned_first, is_missing,
   key_crosses, mentions_by, needs, stands_alone,
@@ -677,13 +677,6 @@ spec fn has_no_second_home(files: [File], item: Size, is_moved: Bool) -> Bool {
         and not (is_moved and files[i].items.has(item) and files[j].items.has(item))
     }
   }
-}
-
-internal spec fn items_in(start: Size, end: Size) -> [Size] {
-  decreases end
-  claim every item: Size { result.has(item) == (start <= item < end) }
-
-  if end <= start { [] } else { items_in(start, end - 1) + [end - 1] }
 }
 
 internal spec fn mentions_in<K: Key + Copy + Owned>(keys: Keys<K>, item: Size) -> [Mention<K>] {

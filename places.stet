@@ -3,7 +3,7 @@
 part proofs/places
 
 import ./leads { are_valid, follow, is_closed, is_reached }
-import ./positions { includes, is_rising }
+import ./positions { all_but, includes, is_rising }
 
 // For each item, those that it's directly in a group with. A lead to a once-only item comes from
 // another, and joins the two in both directions.

@@ -11,7 +11,7 @@ part misfits, proofs/misfits, proofs/plans
 
 import ./leads { are_valid, follow, is_closed, is_reached }
 import ./loads { Load, adds_only_needs }
-import ./positions { includes, is_rising, size_of }
+import ./positions { includes, is_rising, positions_where, size_of }
 import ./splits { covers, is_as_good, is_no_worse_plan }
 
 pub type Planner {

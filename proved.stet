@@ -6,8 +6,8 @@ must not panic
 
 part proofs/afresh
 
-import ./cleancuts { Cut, Keys, Span, Ties, items_in, mentions_in, mentions_of }
-import ./positions { is_rising }
+import ./cleancuts { Cut, Keys, Span, Ties, mentions_in, mentions_of }
+import ./positions { is_rising, items_in }
 import ./relations {
   Mention, breaks_nothing, introductions, is_broken, meaning, mentions_by, needs, stands_alone,
 }

@@ -71,17 +71,10 @@ spec fn Planner.are_sound(self, scales: Scales) -> Bool {
     and every items, size in scales.measured { @can_hold(items, size) }
 }
 
-// The items before `end` that are in either list, in order.
-spec fn either(first: [Size], second: [Size], end: Size) -> [Size] {
-  decreases end
-  claim result.size <= end and is_rising(result) and every item in result { item < end }
-  claim every item: Size {
-    result.has(item) == (item < end and (first.has(item) or second.has(item)))
-  }
-
-  if end == 0 { return [] }
-  earlier = either(first, second, end - 1)
-  if first.has(end - 1) or second.has(end - 1) { earlier + [end - 1] } else { earlier }
+// These items in order, each of them once. "Some file" in a claim means a List, which has a limit
+// on its length. Two lists that are joined may be over that limit, but this never is.
+spec fn Planner.as_file(self, items: [Size]) -> [Size] {
+  positions_where(@leads.size, item => items.has(item))
 }
 
 // Taking a part out of a list leaves it smaller by at least that part's size.
@@ -95,15 +88,14 @@ proof fn rest_is_smaller(sizes: [Size], whole: [Size], part: [Size], rest: [Size
 }
 
 // The file of two closed sets is no larger than they are together.
-proof fn union_holds(planner: Planner, parts: [Size], file: [Size], items: [Size], size: Int) {
+proof fn union_holds(planner: Planner, parts: [Size], items: [Size], size: Int) {
   require is_closed(planner.leads, parts),
     includes(parts, planner.full_header),
     includes(parts, items)
   require size_of(planner.sizes, parts) <= size, every item in items { item < planner.leads.size }
-  require file == either(parts, [], planner.leads.size)
   claim planner.can_hold(items, size)
 
-  part_is_no_larger(planner.sizes, file, parts)
+  part_is_no_larger(planner.sizes, planner.as_file(parts), parts)
 }
 
 // Two files can be made into one, which only needs one header.
@@ -125,13 +117,11 @@ proof fn ceilings_add_up(planner: Planner, items: [Size], size: Int, more: [Size
   } by {
     rest = second.filter(item => not planner.full_header.has(item))
     rest_is_smaller(planner.sizes, second, planner.full_header, rest)
-    union_holds(
-      planner,
-      first + rest,
-      either(first + rest, [], planner.leads.size),
-      items + more,
-      total,
-    )
+    prove every item: Size {
+      (first + rest).has(item) == (first.has(item) or second.has(item))
+    }
+
+    union_holds(planner, first + rest, items + more, total)
   }
 }
 
@@ -210,7 +200,7 @@ proof fn place_divides(
   prove every other: List<Size> {
     if includes(other, own) and is_closed(planner.leads, other) { includes(other, new_items) }
   } by {
-    both = either(other, before, planner.leads.size)
+    both = planner.as_file(other + before)
     prove is_closed(planner.leads, both) and includes(both, before) and includes(both, own)
   }
 
@@ -250,13 +240,7 @@ proof fn old_items_decide(
   prove every file: List<Size> {
     if planner.holds(file, old_items, ceiling) { planner.can_hold(own, ceiling + new_size) }
   } by {
-    union_holds(
-      planner,
-      file + new_items,
-      either(file + new_items, [], planner.leads.size),
-      own,
-      ceiling + new_size,
-    )
+    union_holds(planner, file + new_items, own, ceiling + new_size)
   }
 
   prove every file: List<Size> {
@@ -270,7 +254,7 @@ proof fn old_items_decide(
     prove includes(file, new_items) and includes(file, old_items)
     rest = file.filter(item => not new_items.has(item))
     rest_is_smaller(planner.sizes, file, new_items, rest)
-    kept = either(rest.filter(item => before.has(item)), [], planner.leads.size)
+    kept = planner.as_file(rest.filter(item => before.has(item)))
     prove kept.all_distinct(item => item)
     prove every item: Size {
       kept.has(item) == (item < planner.leads.size and file.has(item) and before.has(item))

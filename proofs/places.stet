@@ -10,17 +10,6 @@ spec fn are_reversed(leads: [List<Size>], followers: [List<Size>]) -> Bool {
   }
 }
 
-// The first `count` items, less these.
-pub spec fn all_but(count: Size, items: [Size]) -> [Size] {
-  decreases count
-  claim result.size <= count
-  claim every item: Size { result.has(item) == (item < count and not items.has(item)) }
-
-  if count == 0 { return [] }
-  earlier = all_but(count - 1, items)
-  if items.has(count - 1) { earlier } else { earlier + [count - 1] }
-}
-
 // A set is closed in one direction exactly when the rest of the list is closed in the other.
 proof fn followers_lead_to_marks(
   leads: [List<Size>],

@@ -4,18 +4,8 @@
 part of cleancuts
 
 // The items that are in a set, or else aren't once-only.
-spec fn Ties.padded(self, marks: [Size], items: [Size], end: Size) -> [Size] {
-  decreases end
-  claim result.size <= end
-  claim every item: Size {
-    result.has(item)
-      == (item < end and (items.has(item) or not is_once_only(@mentions(), marks, item)))
-  }
-
-  if end == 0 { return [] }
-  earlier = @padded(marks, items, end - 1)
-  is_kept = items.has(end - 1) or not is_once_only(@mentions(), marks, end - 1)
-  if is_kept { earlier + [end - 1] } else { earlier }
+spec fn Ties.padded(self, marks: [Size], items: [Size]) -> [Size] {
+  positions_where(@size, item => items.has(item) or not is_once_only(@mentions(), marks, item))
 }
 
 proof fn once_only_spreads<K: Key + Copy + Owned>(mentions: [Mention<K>], marks: [Size]) {
@@ -45,8 +35,8 @@ proof fn closed_splits_no_group<K: Key + Copy + Owned>(
   claim is_closed(partners, items) == splits_no_group(ties.mentions(), marks, items)
 
   mentions = ties.mentions()
-  inside = ties.padded(marks, items, ties.size)
-  outside = ties.padded(marks, all_but(ties.size, items), ties.size)
+  inside = ties.padded(marks, items)
+  outside = ties.padded(marks, all_but(ties.size, items))
   once_only_leads_to_mark(ties, marks)
   once_only_spreads(mentions, marks)
   prove every mention in mentions { mention.item < ties.size }
