@@ -9,12 +9,12 @@ pub module
 part proofs/cleancuts, proofs/splits
 
 import ./gaps { Gaps }
-import ./leads { are_valid, follow, is_closed }
+import ./leads { are_valid, follow, is_closed, is_reached }
 import ./lives {
   Lives, broken_is_crossed, crossed_is_broken, lives_are_in_order, unprovided_are_missing,
 }
 import ./loads { Load }
-import ./places { are_partners, is_joined, last_of_groups, leads_to_mark, partners_of }
+import ./places { are_partners, last_of_groups, leads_to_mark, partners_of }
 import ./plans { Planner, empty_header_stays_empty, misfit_stops_every_plan }
 import ./positions { all_but, includes, is_rising, items_in, positions_where, size_of }
 import ./relations {

@@ -49,12 +49,7 @@ fn merged(take items: List<Size>, more: [Size]) -> List<Size> {
 fn reversed(leads: [List<Size>]) -> List<List<Size>> {
   proved require are_valid(leads)
   claim never panics
-  claim result.size == leads.size and are_valid(result)
-  claim every target, sources in result {
-    every item: Size {
-      sources.has(item) == (item < leads.size and leads[item].has(target))
-    }
-  }
+  claim are_valid(result) and are_reversed(leads, result)
 
   var followers = List.filled(leads.size, List<Size>())
   for item, targets in leads {
@@ -74,7 +69,8 @@ fn reversed(leads: [List<Size>]) -> List<List<Size>> {
   followers
 }
 
-// For each item, the last that it's joined to, directly or not.
+// For each item, the last that it's joined to, directly or not. Partners lead to each other, so a
+// group is all that's reached from one of its items.
 pub fn last_of_groups(partners: [List<Size>]) -> List<Size> {
   proved require are_valid(partners)
   claim never panics
@@ -100,7 +96,7 @@ pub fn last_of_groups(partners: [List<Size>]) -> List<Size> {
       lasts[item] = max(lasts[item], last)
     }
 
-    prove every item in 0..partners.size { group.has(item) == is_joined(partners, last, item) }
+    prove every item in 0..partners.size { group.has(item) == is_reached(partners, [last], item) }
   }
 
   lasts
@@ -127,18 +123,14 @@ pub spec fn are_partners(leads: [List<Size>], marks: [Size], partners: [List<Siz
   }
 }
 
-pub spec fn is_joined(partners: [List<Size>], item: Size, other: Size) -> Bool {
-  every items: List<Size> {
-    if items.has(item) and is_closed(partners, items) { items.has(other) }
-  }
-}
-
-// Whether each item's last is joined to it, and no later item from `start` on is.
+// Whether each item is reached from its last, and from no later item from `start` on.
 pub spec fn are_lasts(partners: [List<Size>], lasts: [Size], start: Size) -> Bool {
   every item, last in lasts {
     last < lasts.size
       and (last == item or last >= start)
-      and is_joined(partners, last, item)
-      and every later in max(last + 1, start)..lasts.size { not is_joined(partners, later, item) }
+      and is_reached(partners, [last], item)
+      and every later in max(last + 1, start)..lasts.size {
+        not is_reached(partners, [later], item)
+      }
   }
 }

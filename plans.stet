@@ -224,7 +224,7 @@ fn Planner.add(self, edit load: Load, place: Size) -> Bool {
     and load.is_complete(@leads, @sizes)
     and load.keeps_header(old load)
   claim includes(load.items, old load.items) and covers(@places, load.items, place, place + 1)
-  claim @adds_only_needs(old load.items, place, load.items)
+  claim adds_only_needs(@leads, old load.items, @owned[place], load.items)
 
   load.add(@owned[place], @leads, @sizes)
   load.size <= @limit

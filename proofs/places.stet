@@ -47,7 +47,7 @@ proof fn skipping_is_safe(partners: [List<Size>], lasts: [Size], last: Size) {
   claim are_lasts(partners, lasts, last)
 
   prove every item in 0..lasts.size {
-    if is_joined(partners, last, item) { last <= lasts[item] }
+    if is_reached(partners, [last], item) { last <= lasts[item] }
   } by {
     if lasts[last] == last { prove is_closed(partners, [last]) }
   }

@@ -9,17 +9,6 @@ spec fn are_by_place(owned: [List<Size>], places: [Size]) -> Bool {
     }
 }
 
-// Whether every closed set that has `before` and this place's items has all of `after`.
-spec fn Planner.adds_only_needs(self, before: [Size], place: Int, after: [Size]) -> Bool {
-  every other: List<Size> {
-    if includes(other, before)
-        and covers(@places, other, place, place + 1)
-        and is_closed(@leads, other) {
-      includes(other, after)
-    }
-  }
-}
-
 // Whether a load is the smallest file for this stretch.
 pub spec fn Planner.is_load_for(self, load: Load, start: Int, end: Int) -> Bool {
   load.is_complete(@leads, @sizes)

@@ -60,7 +60,7 @@ proof fn partners_make_groups<K: Key + Copy + Owned>(
   require are_valid(partners), are_partners(ties.leads, marks, partners)
   claim every item: Size {
     every other: Size {
-      is_joined(partners, item, other) == are_grouped(ties.mentions(), marks, item, other)
+      is_reached(partners, [item], other) == are_grouped(ties.mentions(), marks, item, other)
     }
   }
 
