@@ -3,10 +3,14 @@
 //
 // Items are numbered from 0. Gap g is just before item g, so a cut there divides `items[..g]` from
 // `items[g..]`, and a list of n items has the gaps 0 to n.
+//
+// This file has all that the package offers. `Ties.of` or a Builder reads a list's Keys, and every
+// other call is a method of the Ties. The steps of `plan_split` are in answers.stet, and the terms
+// that the claims use are in terms.stet.
 
 pub module
 
-part proofs/cleancuts, proofs/splits
+part answers, terms, proofs/cleancuts, proofs/splits
 
 import ./gaps { Gaps }
 import ./leads { are_valid, follow, is_closed, is_reached }
@@ -499,94 +503,6 @@ pub fn Ties.plan_split(
   files
 }
 
-fn has_any(items: [Size], wanted: [Size]) -> Bool {
-  claim never panics
-  claim result == any item in wanted { items.has(item) }
-
-  held = Set.of(items)
-  wanted.any(item => held.has(item))
-}
-
-fn Ties.refusal_at(self, planner: Planner, place: Size) -> TooLarge {
-  proved require planner.leads == @leads and place < @size and not planner.fits(0, place + 1)
-  claim never panics
-  claim terminates
-  claim result.place == place and is_right_refusal(@split_of(planner), result)
-
-  proof planner_has_same_plans(self, planner)
-  reason: Reason = if not planner.is_within_limit(0, 0) {
-    :header_too_large
-  } else if not planner.is_within_limit(place, place + 1) {
-    :place_too_large
-  } else {
-    :once_only_header
-  }
-
-  proof empty_header_stays_empty(planner)
-  var load = planner.new_load()
-  items =
-    @items_for(planner, edit load, if reason is :once_only_header { 0 } else { place }, place + 1)
-  TooLarge { reason, place, items, has_header: not planner.full_header.is_empty() }
-}
-
-fn Ties.files_for(self, planner: Planner, bounds: [Size]) -> List<File> {
-  proved require planner.leads == @leads and planner.is_plan(bounds)
-  claim never panics
-  claim terminates
-  claim result.size == bounds.size - 1 and are_right(@split_of(planner), result, bounds)
-  claim every file in result { file.is_inside(@size) }
-
-  var load = planner.new_load(), files = List<File>()
-  files.reserve(bounds.size - 1)
-  for at in 1..bounds.size {
-    invariant files.size == at - 1 and are_right(@split_of(planner), files, bounds)
-
-    files.push(@file_for(planner, edit load, Span { start: bounds[at - 1], end: bounds[at] }))
-  }
-
-  files
-}
-
-fn Ties.file_for(self, planner: Planner, edit load: Load, stretch: Span) -> File {
-  proved require planner.leads == @leads and stretch.end <= @size
-  proved require planner.fits(stretch.start, stretch.end)
-  proved require load.has_header(planner.full_header, planner.sizes)
-  claim never panics
-  claim terminates
-  claim load.has_header(planner.full_header, planner.sizes)
-  claim result.stretch == stretch and is_right(@split_of(planner), result)
-  claim result.is_inside(@size)
-
-  items = @items_for(planner, edit load, stretch.start, stretch.end)
-  repeats = items.filter(item => not (stretch.start <= planner.places[item] < stretch.end))
-  File { stretch, items, repeats, size: Size(load.size) }
-}
-
-fn Ties.items_for(self, planner: Planner, edit load: Load, start: Size, end: Size) -> List<Size> {
-  proved require planner.leads == @leads and start <= end <= @size
-  proved require load.has_header(planner.full_header, planner.sizes)
-  claim never panics
-  claim terminates
-  claim load.has_header(planner.full_header, planner.sizes)
-  claim @split_of(planner).are_items_for(result, start, end)
-  claim load.size == size_of(planner.sizes, result)
-  claim planner.fits(start, end) == (load.size <= planner.limit)
-
-  planner.items_for(edit load, start, end)
-}
-
-// Each item's place: the last item of its group if it's once-only, or else itself.
-internal fn Ties.places(self, marks: [Size]) -> List<Size> {
-  proved require every mark in marks { mark < @size }
-  claim never panics
-  claim terminates
-  claim result.size == @size and are_places(@mentions(), marks, result)
-
-  partners = partners_of(@leads, marks)
-  proof partners_make_groups(self, marks, partners)
-  last_of_groups(partners)
-}
-
 // The keys that are used, but that no item introduces or shares, in the order of their first uses.
 // They tie nothing together, and no repeated item can supply them.
 pub fn Ties.missing_keys(self) -> List<K> {
@@ -601,91 +517,4 @@ pub fn Ties.missing_keys(self) -> List<K> {
 
   proof unprovided_are_missing(@lives)
   @lives.all.filter(life => life.last_provider is none).map(life => life.key)
-}
-
-// The claims above are written in terms of these definitions and those in relations.stet.
-
-// The mentions that the ties were worked out from.
-internal spec fn Ties.mentions(self) -> [Mention<K>] { @lives.mentions }
-
-// Whether a gap has fewer live keys than another, or as many and is nearer, or else isn't later.
-spec fn Ties.is_no_more_damaging(self, gap: Int, other: Int, wanted: Int) -> Bool {
-  0 <= gap <= @size
-    and 0 <= other <= @size
-    and (@live_count(gap), (gap - wanted).abs(), gap)
-      <= (@live_count(other), (other - wanted).abs(), other)
-}
-
-// The gaps at which these files start and end.
-spec fn bounds_of(files: [File]) -> [Size] { [0] + files.map(file => file.stretch.end) }
-
-// Whether a file's items, repeats and size are those of its stretch, and it's within the limit.
-spec fn is_right<K: Key + Copy + Owned>(split: Split<K>, file: File) -> Bool {
-  Span { start, end } = file.stretch
-  split.are_items_for(file.items, start, end)
-    and is_rising(file.repeats)
-    and (every item: Size {
-      file.repeats.has(item) == (file.items.has(item) and not (start <= split.places[item] < end))
-    })
-    and file.size == size_of(split.sizes, file.items)
-    and file.size <= split.limit
-}
-
-spec fn is_first_misfit<K: Key + Copy + Owned>(split: Split<K>, refusal: TooLarge) -> Bool {
-  refusal.place < split.places.size
-    and not split.fits(refusal.place, refusal.place + 1)
-    and (every place in 0..refusal.place { split.fits(place, place + 1) })
-}
-
-// Whether this is the first place that doesn't fit with all those before it.
-spec fn is_first_overflow<K: Key + Copy + Owned>(split: Split<K>, refusal: TooLarge) -> Bool {
-  refusal.place < split.places.size
-    and (refusal.place == 0 or split.fits(0, refusal.place))
-    and not split.fits(0, refusal.place + 1)
-}
-
-// Whether a refusal has the first reason that's true at its place, and the items that go with it.
-spec fn is_right_refusal<K: Key + Copy + Owned>(split: Split<K>, refusal: TooLarge) -> Bool {
-  place = refusal.place
-  refusal.has_header == (split.header.size > 0) and match refusal.reason {
-    :header_too_large =>
-      not split.fits(0, 0) and split.are_items_for(refusal.items, place, place + 1)
-    :place_too_large => {
-      split.fits(0, 0)
-        and not split.fits(place, place + 1)
-        and split.are_items_for(refusal.items, place, place + 1)
-    }
-    :once_only_header => {
-      split.fits(place, place + 1)
-        and not split.fits(0, split.places.size)
-        and split.are_items_for(refusal.items, 0, place + 1)
-    }
-  }
-}
-
-spec fn File.is_inside(self, size: Size) -> Bool {
-  (every item in @items { item < size }) and every item in @repeats { item < size }
-}
-
-spec fn File.owns(self, item: Size) -> Bool { @items.has(item) and not @repeats.has(item) }
-
-// Whether no two files own an item, or if it's once-only, even hold it.
-spec fn has_no_second_home(files: [File], item: Size, is_moved: Bool) -> Bool {
-  every j in 0..files.size {
-    every i in 0..j {
-      not (files[i].owns(item) and files[j].owns(item))
-        and not (is_moved and files[i].items.has(item) and files[j].items.has(item))
-    }
-  }
-}
-
-internal spec fn mentions_in<K: Key + Copy + Owned>(keys: Keys<K>, item: Size) -> [Mention<K>] {
-  mentions_by(item, keys.uses, :use)
-    + mentions_by(item, keys.introduces, :introduce)
-    + mentions_by(item, keys.shares, :share)
-}
-
-internal spec fn mentions_of<K: Key + Copy + Owned>(items: [Keys<K>]) -> [Mention<K>] {
-  last = items.last() else return []
-  mentions_of(items[..items.size - 1]) + mentions_in(last, items.size - 1)
 }
