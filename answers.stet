@@ -3,14 +3,30 @@
 
 part of cleancuts
 
-fn has_any(items: [Size], wanted: [Size]) -> Bool {
+// Each item's place: the last item of its group if it's once-only, or else itself.
+internal fn Ties.places(self, marks: [Size]) -> List<Size> {
+  proved require every mark in marks { mark < @size }
   claim never panics
-  claim result == any item in wanted { items.has(item) }
+  claim terminates
+  claim result.size == @size and are_places(@mentions(), marks, result)
 
-  held = Set.of(items)
-  wanted.any(item => held.has(item))
+  partners = partners_of(@leads, marks)
+  proof partners_make_groups(self, marks, partners)
+  last_of_groups(partners)
 }
 
+// Whether the header has a marked item, or needs one.
+fn Ties.has_once_only_header(self, planner: Planner, marks: [Size]) -> Bool {
+  proved require planner.leads == @leads
+  claim never panics
+  claim result == any item in planner.header { is_once_only(@mentions(), marks, item) }
+
+  proof full_header_has_mark(self, planner, marks)
+  held = Set.of(planner.full_header)
+  marks.any(mark => held.has(mark))
+}
+
+// Each reason goes with a stretch that doesn't fit, and the refusal names that stretch's items.
 fn Ties.refusal_at(self, planner: Planner, place: Size) -> TooLarge {
   proved require planner.leads == @leads and place < @size and not planner.fits(0, place + 1)
   claim never panics
@@ -18,18 +34,19 @@ fn Ties.refusal_at(self, planner: Planner, place: Size) -> TooLarge {
   claim result.place == place and is_right_refusal(@split_of(planner), result)
 
   proof planner_has_same_plans(self, planner)
-  reason: Reason = if not planner.is_within_limit(0, 0) {
-    :header_too_large
-  } else if not planner.is_within_limit(place, place + 1) {
-    :place_too_large
+  proof empty_header_stays_empty(planner)
+  alone = Span { start: place, end: place + 1 }
+  (reason, stretch) = if not planner.is_within_limit(0, 0) {
+    (Reason.header_too_large, alone)
+  } else if not planner.is_within_limit(alone.start, alone.end) {
+    (Reason.place_too_large, alone)
   } else {
-    :once_only_header
+    (Reason.once_only_header, Span { start: 0, end: place + 1 })
   }
 
-  proof empty_header_stays_empty(planner)
   var load = planner.new_load()
-  items =
-    @items_for(planner, edit load, if reason is :once_only_header { 0 } else { place }, place + 1)
+  items = planner.items_for(edit load, stretch.start, stretch.end)
+  proof load_has_right_items(self, planner, load, items, stretch.start, stretch.end)
   TooLarge { reason, place, items, has_header: not planner.full_header.is_empty() }
 }
 
@@ -61,32 +78,7 @@ fn Ties.file_for(self, planner: Planner, edit load: Load, stretch: Span) -> File
   claim result.stretch == stretch and is_right(@split_of(planner), result)
   claim result.is_inside(@size)
 
-  items = @items_for(planner, edit load, stretch.start, stretch.end)
+  items = planner.items_for(edit load, stretch.start, stretch.end)
   repeats = items.filter(item => not (stretch.start <= planner.places[item] < stretch.end))
   File { stretch, items, repeats, size: Size(load.size) }
-}
-
-fn Ties.items_for(self, planner: Planner, edit load: Load, start: Size, end: Size) -> List<Size> {
-  proved require planner.leads == @leads and start <= end <= @size
-  proved require load.has_header(planner.full_header, planner.sizes)
-  claim never panics
-  claim terminates
-  claim load.has_header(planner.full_header, planner.sizes)
-  claim @split_of(planner).are_items_for(result, start, end)
-  claim load.size == size_of(planner.sizes, result)
-  claim planner.fits(start, end) == (load.size <= planner.limit)
-
-  planner.items_for(edit load, start, end)
-}
-
-// Each item's place: the last item of its group if it's once-only, or else itself.
-internal fn Ties.places(self, marks: [Size]) -> List<Size> {
-  proved require every mark in marks { mark < @size }
-  claim never panics
-  claim terminates
-  claim result.size == @size and are_places(@mentions(), marks, result)
-
-  partners = partners_of(@leads, marks)
-  proof partners_make_groups(self, marks, partners)
-  last_of_groups(partners)
 }

@@ -476,10 +476,10 @@ pub fn Ties.plan_split(
   places = @places(once_only)
   planner = Planner.new(@leads, places, sizes, limit, header)
   proof planner_has_same_plans(self, planner)
-  proof full_header_has_mark(self, planner, once_only)
 
-  // A second file would have to repeat a once-only item, or else go without part of the header.
-  if has_any(planner.full_header, once_only) {
+  // A once-only header can't be repeated, so the whole list has to fit in one file. With any other
+  // header, there's a plan unless some place doesn't fit in a file of its own.
+  if @has_once_only_header(planner, once_only) {
     if planner.first_overflow() is some(place) { fail @refusal_at(planner, place) }
   } else if planner.first_misfit() is some(place) {
     proof misfit_stops_every_plan(planner, place)

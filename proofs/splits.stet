@@ -120,6 +120,19 @@ proof fn planner_has_same_plans<K: Key + Copy + Owned>(ties: Ties<K>, planner: P
   claim every bounds: List<Size> { planner.is_plan(bounds) == split.is_plan(bounds) }
 }
 
+proof fn load_has_right_items<K: Key + Copy + Owned>(
+  ties: Ties<K>,
+  planner: Planner,
+  load: Load,
+  items: [Size],
+  start: Size,
+  end: Size,
+) {
+  require planner.leads == ties.leads, planner.is_load_for(load, start, end), is_rising(items)
+  require every item: Size { items.has(item) == load.items.has(item) }
+  claim ties.split_of(planner).are_items_for(items, start, end)
+}
+
 proof fn has_one_home<K: Key + Copy + Owned>(
   split: Split<K>,
   marks: [Size],
