@@ -159,6 +159,8 @@ pub fn Ties.of<K: Key + Copy + Owned, T: Any, E>(
   items: [T],
   keys_of: fn(T) -> Keys<K> fails E,
 ) -> Ties<K> fails E {
+  // The size has a claim of its own so that an importer's `must` line can use it. It can't use one
+  // that calls `keys_of`.
   claim if succeeds { result.size == items.size }
   claim if succeeds {
     result.mentions() == mentions_of(items.map(item => keys_of(item)))
@@ -213,24 +215,7 @@ pub fn Ties.carried(self, gap: Size) -> List<K> {
 
   crossing = @gaps.crossing(gap)
   keys = crossing.map(life => @lives.all[life].key)
-  prove every i, key in keys { key_crosses(@mentions(), key, gap) } by {
-    crossed_is_broken(@lives, @gaps.extents, crossing[i], gap)
-  }
-
-  prove every at in 0..@mentions().size {
-    every needed in 0..@mentions().size {
-      if is_broken(@mentions(), at, needed, gap) { keys.has(@mentions()[at].key) }
-    }
-  } by {
-    broken_is_crossed(@lives, @gaps.extents, at, needed, gap)
-  }
-
-  prove every j in 0..keys.size {
-    every i in 0..j { is_live_first(@mentions(), keys[i], keys[j], gap) }
-  } by {
-    lives_are_in_order(@lives, @gaps.extents, crossing[i], crossing[j], gap)
-  }
-
+  proof crossing_keys_are_carried(self, gap, crossing, keys)
   keys
 }
 
@@ -442,6 +427,8 @@ pub fn Ties.plan_split(
       and (refusal.reason is not :header_too_large or refusal.place == 0)
   }
 
+  // The stretches cover the list. Each file holds its own items, the header's and all that they
+  // need, and is within the limit.
   claim if succeeds { split.is_plan(bounds_of(result)) }
   claim if succeeds {
     every at, file in result {
@@ -449,16 +436,13 @@ pub fn Ties.plan_split(
     }
   }
 
-  // A caller can look up any of a file's items without a test.
+  // This follows from `is_right`. It's repeated so that an importer's `must` line can use it, and
+  // let the importer look up a file's items without a test.
   claim if succeeds {
     every file in result { file.is_inside(@size) }
   }
 
-  // Every file has the header.
-  claim if succeeds {
-    every file in result { includes(file.items, header) }
-  }
-
+  // No other plan has fewer files, or as few and better cuts.
   claim if succeeds {
     every other: List<Size> {
       if split.is_plan(other) { is_no_worse_plan(@gaps.counts, bounds_of(result), other) }

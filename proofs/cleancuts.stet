@@ -25,6 +25,43 @@ proof fn counts_say_what_is_clean<K: Key + Copy + Owned>(ties: Ties<K>) {
   }
 }
 
+// The keys of the lives that cross a gap are those whose relations a cut there would break.
+proof fn crossing_keys_are_carried<K: Key + Copy + Owned>(
+  ties: Ties<K>,
+  gap: Size,
+  crossing: [Size],
+  keys: [K],
+) {
+  require is_rising(crossing), keys.size == crossing.size
+  require every i, life in crossing {
+    life < ties.lives.all.size
+      and ties.gaps.extents[life].crosses(gap)
+      and keys[i] == ties.lives.all[life].key
+  }
+
+  require every life, extent in ties.gaps.extents { not extent.crosses(gap) or crossing.has(life) }
+
+  spec mentions = ties.mentions()
+
+  claim every i, key in keys { key_crosses(mentions, key, gap) } by {
+    crossed_is_broken(ties.lives, ties.gaps.extents, crossing[i], gap)
+  }
+
+  claim every at in 0..mentions.size {
+    every needed in 0..mentions.size {
+      if is_broken(mentions, at, needed, gap) { keys.has(mentions[at].key) }
+    }
+  } by {
+    broken_is_crossed(ties.lives, ties.gaps.extents, at, needed, gap)
+  }
+
+  claim every j in 0..keys.size {
+    every i in 0..j { is_live_first(mentions, keys[i], keys[j], gap) }
+  } by {
+    lives_are_in_order(ties.lives, ties.gaps.extents, crossing[i], crossing[j], gap)
+  }
+}
+
 spec fn Ties.both_parts_need(self, gap: Size, item: Size) -> Bool {
   is_forced(@mentions(), items_in(0, gap), item)
     and is_forced(@mentions(), items_in(gap, @size), item)

@@ -98,6 +98,20 @@ fn main() {
 }
 END
 
+# Every file has the header, so looking for it there can't fail.
+check "1
+1" <<'END'
+must not panic
+
+import local/cleancuts { Keys, Ties }
+
+fn main() {
+  log: List<Keys<Text>> = [Keys {}, Keys {}, Keys {}]
+  files = Ties.of(log, keys => keys).plan_split(limit: 2, [1, 1, 1], header: [2]) catch _ { return }
+  for file in files { Console.print("{file.items.find(2) else panic("no header")}") }
+}
+END
+
 # What's done for those mustn't cost a caller who asks for no proofs.
 check "2" <<'END'
 import local/cleancuts { Keys, Ties }
