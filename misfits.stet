@@ -21,13 +21,13 @@ pub fn Planner.first_misfit(self) -> Size? {
   var seen = @new_load()
   var first_places: List<Size?> = List.filled(@owned.size, none)
 
-  // For each of those places, a ceiling on its file's size, and the scale that's best for it.
+  // For each of those places, a ceiling on its file's size, and the pool's slot that's best for it.
   var ceilings: List<Size> = List.filled(@owned.size, 0)
-  var best_scales: List<Scale> = List.filled(@owned.size, 0)
-  var scales = Scales { loads: [], latest: 0, measured: Map() }, old_items = List<OldItem>()
+  var slots: List<Slot> = List.filled(@owned.size, 0)
+  var pool = Pool {}, old_items = List<OldItem>()
   for place, own in @owned {
     invariant @all_fit_before(place) and @are_ceilings(ceilings, place)
-    invariant best_scales.size == @owned.size and @are_sound(scales)
+    invariant slots.size == @owned.size and @is_sound(pool)
     invariant seen.is_complete(@leads, @sizes) and seen.has_header(@full_header, @sizes)
     invariant @are_first_places(first_places, place) and @has_only_seen(first_places, seen.items)
 
@@ -44,21 +44,21 @@ pub fn Planner.first_misfit(self) -> Size? {
     proof place_divides(self, place, before, seen.items, new_items, first_places, old_items)
     prove new_size == size_of(@sizes, new_items)
     proof header_decides(self, room)
-    var ceiling = seen.header_size, scale: Scale = 0
+    var ceiling = seen.header_size, slot: Slot = 0
     if old_items.max_by(each => ceilings[each.place]) is some(largest) {
       ceiling = @estimate(old_items, largest, ceilings, seen.header_size)
       if ceiling > room {
         items = old_items.map(each => each.item)
-        ceiling = @measure(edit scales, edit best_scales[largest.place], items, room)
+        ceiling = @measure(edit pool, edit slots[largest.place], items, room)
       }
 
-      scale = best_scales[largest.place]
+      slot = slots[largest.place]
     }
 
     proof old_items_decide(self, place, before, new_items, old_ones, ceiling)
     if ceiling > room { return place }
     ceilings[place] = Size(ceiling + new_size)
-    best_scales[place] = scale
+    slots[place] = slot
     spec earlier = first_places
     for at, item in new_items {
       invariant first_places.size == earlier.size and every each, first in first_places {
@@ -156,63 +156,4 @@ fn Planner.leads_to(self, item: Size, target: Size) -> Bool {
 
   targets = @leads[item]
   targets.get(targets.partition_point(each => each < target)) == target
-}
-
-// Related places need much the same, so each is measured on top of what the last one left in a
-// load. There are several, so that unrelated places can take turns. More would cost memory, since
-// each has a flag for every item.
-const scale_count = 16
-
-type Scale = u8 where it < scale_count
-
-data Scales {
-  loads: List<Load>,
-  // The one that was cleared last.
-  latest: Scale,
-  // The size of each list of items that has been measured by itself.
-  measured: Map<List<Size>, i128>,
-}
-
-// Finds a ceiling for these items that's within `room`, if there is one. If their scale is too
-// full for that, they're given another.
-fn Planner.measure(
-  self,
-  edit scales: Scales,
-  edit scale: Scale,
-  items: [Size],
-  room: i128,
-) -> i128 {
-  proved require @are_sound(scales) and every item in items { item < @leads.size }
-  claim never panics
-  claim terminates
-  claim @are_sound(scales) and @can_hold(items, result)
-  claim result <= room or not @can_hold(items, room)
-
-  if scales.measured.get(items) is some(size) and size <= room { return size }
-  if edit scales.loads.get(scale) is some(load) and load.size <= room {
-    load.add(items, @leads, @sizes)
-    if load.size <= room { return load.size }
-  }
-
-  // A related place may have been given a fresh one already. If not, it mustn't be spoiled.
-  if edit scales.loads.get(scales.latest) is some(load)
-      and load.try_add(items, @leads, @sizes, room) {
-    scale = scales.latest
-    return load.size
-  }
-
-  if scales.loads.size < scale_count {
-    scales.latest = u8(scales.loads.size)
-    scales.loads.push(@new_load())
-  } else {
-    scales.latest = (scales.latest + 1) % scale_count
-  }
-
-  scale = scales.latest
-  edit load = scales.loads[scale]
-  load.clear()
-  load.add(items, @leads, @sizes)
-  proof fresh_load_decides(self, load, items, room)
-  scales.measured[items] = load.size
-  load.size
 }

@@ -7,7 +7,7 @@
 // No stretch that's tried overlaps more than a few files of the plan, so the work is in proportion
 // to the files.
 
-part misfits, proofs/misfits, proofs/plans
+part misfits, pool, proofs/misfits, proofs/plans
 
 import ./leads { are_valid, follow, is_closed, is_reached }
 import ./loads { Load, adds_only_needs }

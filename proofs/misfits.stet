@@ -1,4 +1,4 @@
-// The definitions and lemmas behind the claims in misfits.stet.
+// The definitions and lemmas behind the claims in misfits.stet and pool.stet.
 
 part of plans
 
@@ -63,12 +63,12 @@ spec fn Planner.are_old_items(
   }
 }
 
-spec fn Planner.are_sound(self, scales: Scales) -> Bool {
-  scales.loads.size <= scale_count
-    and (every load in scales.loads {
+spec fn Planner.is_sound(self, pool: Pool) -> Bool {
+  pool.loads.size <= slot_count
+    and (every load in pool.loads {
       load.is_complete(@leads, @sizes) and load.has_header(@full_header, @sizes)
     })
-    and every items, size in scales.measured { @can_hold(items, size) }
+    and every items, size in pool.known_sizes { @can_hold(items, size) }
 }
 
 // These items in order, each of them once. "Some file" in a claim means a List, which has a limit
@@ -137,15 +137,15 @@ proof fn header_decides(planner: Planner, room: Int) {
   }
 }
 
-proof fn fresh_load_decides(planner: Planner, load: Load, items: [Size], room: Int) {
+proof fn fresh_load_is_smallest(planner: Planner, load: Load, items: [Size]) {
   require load.is_complete(planner.leads, planner.sizes)
   require adds_only_needs(planner.leads, planner.full_header, items, load.items)
-  claim load.size <= room or not planner.can_hold(items, room)
+  claim not planner.can_hold(items, load.size - 1)
 
-  prove every file: List<Size> {
-    if planner.holds(file, items, room) { load.size <= room }
-  } by {
-    part_is_no_larger(planner.sizes, load.items, file)
+  prove every file: List<Size> { not planner.holds(file, items, load.size - 1) } by {
+    if planner.holds(file, items, load.size - 1) {
+      part_is_no_larger(planner.sizes, load.items, file)
+    }
   }
 }
 
