@@ -159,8 +159,7 @@ pub fn Ties.of<K: Key + Copy + Owned, T: Any, E>(
   items: [T],
   keys_of: fn(T) -> Keys<K> fails E,
 ) -> Ties<K> fails E {
-  // The size has a claim of its own so that an importer's `must` line can use it. It can't use one
-  // that calls `keys_of`.
+  // These two are kept apart so that an importer's `must` line can use the size by itself.
   claim if succeeds { result.size == items.size }
   claim if succeeds {
     result.mentions() == mentions_of(items.map(item => keys_of(item)))

@@ -1,14 +1,32 @@
-// Looks for a place that's over the limit even in a file of its own.
+// Looks for a place that's over the limit even in a file of its own. It's part of plans.stet, since
+// it reads the Planner's private fields.
 //
 // Adding up a file for each place could take n * n steps. So only a place's new items are added up,
 // which are those that no earlier place needed. For the old items that it needs, any ceiling on
 // their size will do, if it leaves room for the new ones. It's estimated from the earlier places'
-// ceilings, and the items are only measured if that's too high.
+// ceilings, and the items are only measured, by pool.stet, if that's too high.
 
 part of plans
 
 // An item outside the header, and the first place that needed it.
 data OldItem { item: Size, place: Size }
+
+// What the places so far need.
+data Seen {
+  load: Load,
+  // For each item in the load, apart from the header's, the first place that needed it.
+  first_places: List<Size?>,
+  // Those of the latest place. The list is reused, since making one each time would slow a plan.
+  old_items: List<OldItem> = [],
+}
+
+// What's kept of a place that fits.
+data Checked {
+  // Its file is no larger than this.
+  ceiling: Size,
+  // Where in the pool to measure a later place that needs its items.
+  slot: Slot,
+}
 
 // Finds the earliest such place.
 pub fn Planner.first_misfit(self) -> Size? {
@@ -17,63 +35,59 @@ pub fn Planner.first_misfit(self) -> Size? {
   claim if result is some(place) { place < @places.size and not @fits(place, place + 1) }
   claim @all_fit_before(result else @places.size)
 
-  // All that the places so far need, and the first of them to need each item.
-  var seen = @new_load()
-  var first_places: List<Size?> = List.filled(@owned.size, none)
-
-  // For each of those places, a ceiling on its file's size, and the pool's slot that's best for it.
-  var ceilings: List<Size> = List.filled(@owned.size, 0)
-  var slots: List<Slot> = List.filled(@owned.size, 0)
-  var pool = Pool {}, old_items = List<OldItem>()
+  var seen = Seen { load: @new_load(), first_places: List.filled(@owned.size, none) }
+  var checked = List.filled(@owned.size, Checked { ceiling: 0, slot: 0 }), pool = Pool {}
   for place, own in @owned {
-    invariant @all_fit_before(place) and @are_ceilings(ceilings, place)
-    invariant slots.size == @owned.size and @is_sound(pool)
-    invariant seen.is_complete(@leads, @sizes) and seen.has_header(@full_header, @sizes)
-    invariant @are_first_places(first_places, place) and @has_only_seen(first_places, seen.items)
+    invariant @all_fit_before(place) and checked.size == @owned.size
+    invariant @has_seen(seen, place) and @have_ceilings(checked[..place]) and @is_sound(pool)
 
-    spec before = seen.items
-    old_count = seen.items.size
-    old_size = seen.size
-    seen.add(own, @leads, @sizes)
-    new_items = seen.items[old_count..]
-    new_size = seen.size - old_size
+    new_size = @visit(edit seen, place, own)
     room = @limit - new_size
-
-    @find_old_items(edit old_items, own, new_items, first_places)
-    spec old_ones = items_of(old_items)
-    proof place_divides(self, place, before, seen.items, new_items, first_places, old_items)
-    prove new_size == size_of(@sizes, new_items)
-    proof header_decides(self, room)
-    var ceiling = seen.header_size, slot: Slot = 0
-    if old_items.max_by(each => ceilings[each.place]) is some(largest) {
-      ceiling = @estimate(old_items, largest, ceilings, seen.header_size)
-      if ceiling > room {
-        items = old_items.map(each => each.item)
-        ceiling = @measure(edit pool, edit slots[largest.place], items, room)
-      }
-
-      slot = slots[largest.place]
-    }
-
-    proof old_items_decide(self, place, before, new_items, old_ones, ceiling)
-    if ceiling > room { return place }
-    ceilings[place] = Size(ceiling + new_size)
-    slots[place] = slot
-    spec earlier = first_places
-    for at, item in new_items {
-      invariant first_places.size == earlier.size and every each, first in first_places {
-        if new_items[..at].has(each) { first == place } else { first == earlier[each] }
-      }
-
-      first_places[item] = place
-    }
+    (old_ceiling, slot) =
+      @ceiling_for(seen.old_items, room, seen.load.header_size, edit checked[..place], edit pool)
+    if old_ceiling > room { return place }
+    checked[place] = Checked { ceiling: Size(old_ceiling + new_size), slot }
   }
 
   none
 }
 
-// Lists the old items that a place owns or that its new ones lead to, by their first places. It's
-// given the list to fill, since making one for each place would slow every plan.
+// Divides what a place needs into old and new items. It leaves the old ones in `seen.old_items`,
+// and returns the size of the new ones. This and `ceiling_for` are inline because every plan calls
+// them for each place.
+inline fn Planner.visit(self, edit seen: Seen, place: Size, own: [Size]) -> i128 {
+  proved require place < @owned.size and own == @owned[place] and @has_seen(seen, place)
+  claim never panics
+  claim terminates
+  claim @has_seen(seen, place + 1)
+  claim @are_from_before(seen.old_items, place) and are_by_first_place(seen.old_items)
+  claim 0 <= result <= seen.load.size and @old_items_decide(place, items_of(seen.old_items), result)
+
+  spec before = seen.load.items
+  old_count = seen.load.items.size
+  old_size = seen.load.size
+  seen.load.add(own, @leads, @sizes)
+  new_items = seen.load.items[old_count..]
+  @find_old_items(edit seen.old_items, own, new_items, seen.first_places)
+  proof place_divides(
+    self, place, before, seen.load.items, new_items, seen.first_places, seen.old_items,
+  )
+  proof division_decides(self, place, before, new_items, items_of(seen.old_items))
+  prove seen.load.size - old_size == size_of(@sizes, new_items)
+  spec earlier = seen.first_places
+  for at in old_count..seen.load.items.size {
+    invariant seen.first_places.size == earlier.size and every item, first in seen.first_places {
+      if new_items[..at - old_count].has(item) { first == place } else { first == earlier[item] }
+    }
+
+    seen.first_places[seen.load.items[at]] = place
+  }
+
+  seen.load.size - old_size
+}
+
+// Lists the old items that a place owns or that its new ones lead to, in the order of their first
+// places. `estimate` relies on that order.
 fn Planner.find_old_items(
   self,
   edit found: List<OldItem>,
@@ -85,7 +99,7 @@ fn Planner.find_old_items(
   proved require (every item in own { item < @leads.size })
     and every item in new_items { item < @leads.size }
   claim never panics
-  claim @are_old_items(found, own, new_items, first_places)
+  claim @are_old_items(found, own, new_items, first_places) and are_by_first_place(found)
 
   found.clear()
   push_old(edit found, own, first_places)
@@ -111,39 +125,78 @@ fn push_old(edit found: List<OldItem>, items: [Size], first_places: [Size?]) {
   }
 }
 
+// Finds a ceiling on the size of these items and the header, with all that they need. It's within
+// `room` if any is. It comes with the slot that the items' place should be given.
+inline fn Planner.ceiling_for(
+  self,
+  items: [OldItem],
+  room: i128,
+  header_size: i128,
+  edit checked: [Checked],
+  edit pool: Pool,
+) -> (i128, Slot) {
+  proved require 0 <= header_size == size_of(@sizes, @full_header) and @is_sound(pool)
+  proved require @have_ceilings(checked)
+    and @are_from_before(items, checked.size)
+    and are_by_first_place(items)
+  claim never panics
+  claim terminates
+  claim checked.size == old checked.size and @have_ceilings(checked) and @is_sound(pool)
+  claim @can_hold(items_of(items), result.0)
+  claim result.0 <= room or not @can_hold(items_of(items), room)
+
+  proof header_decides(self, room)
+  largest = items.max_by(each => checked[each.place].ceiling) else return (header_size, 0)
+  estimate = @estimate(items, largest, checked, header_size)
+
+  // Most of what they need is likely to be in the load of the largest place that they come from.
+  edit slot = checked[largest.place].slot
+  if estimate <= room { return (estimate, slot) }
+  size = @measure(edit pool, edit slot, items.map(each => each.item), room)
+  (size, slot)
+}
+
 // A ceiling on the size of these items and the header, with all that they need. It adds up those of
 // their first places, so it's too high if two of those need the same thing.
 fn Planner.estimate(
   self,
   items: [OldItem],
   largest: OldItem,
-  ceilings: [Size],
+  checked: [Checked],
   header_size: i128,
 ) -> i128 {
   proved require 0 <= header_size == size_of(@sizes, @full_header) and items.has(largest)
-  proved require ceilings.size == @owned.size
-    and every each in items { @has_ceiling(each, ceilings) }
+  proved require @have_ceilings(checked) and @are_from_before(items, checked.size)
+  proved require are_by_first_place(items)
   claim never panics
   claim @can_hold(items_of(items), result)
 
-  var total: i128 = ceilings[largest.place], counted = largest.place
+  // This is the usual case, as for a running total.
+  if items.size == 1 { return checked[largest.place].ceiling }
+
+  var total: i128 = checked[largest.place].ceiling, last_counted = largest.place
   spec var roots: [Size] = @owned[largest.place]
   for at, OldItem { item, place } in items {
     // The total is a ceiling for the places that have been counted, and they need the items so far.
     invariant @can_hold(roots, total) and 0 <= total <= (at + 1) * (1 << 56)
-    invariant counted < @owned.size
-      and includes(roots, @owned[counted])
+    invariant last_counted < @owned.size
+      and includes(roots, @owned[last_counted])
       and includes(roots, @owned[largest.place])
     invariant every i in 0..at { is_reached(@leads, roots, items[i].item) }
 
-    if place == largest.place or place == counted { continue }
+    // Without this step, the last invariant takes a long search.
+    prove is_reached(@leads, @owned[place], item) and is_reached(@leads, roots, largest.item)
+
+    // A place's ceiling covers all the items that it was first to need, so it's only counted once.
+    // Those items are next to each other, so it's enough to remember the last place that was.
+    if place == largest.place or place == last_counted { continue }
 
     // Otherwise "x = x + rate" would count the rate again on each line.
     if @leads_to(largest.item, item) { continue }
-    proof ceilings_add_up(self, roots, total, @owned[place], ceilings[place])
+    proof ceilings_add_up(self, roots, total, @owned[place], checked[place].ceiling)
     spec roots = roots + @owned[place]
-    total += ceilings[place] - header_size
-    counted = place
+    total += checked[place].ceiling - header_size
+    last_counted = place
   }
 
   total

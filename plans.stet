@@ -4,8 +4,14 @@
 // fewest, and also the earliest gap at which each cut can be. The cuts are then chosen from the
 // front, each between that gap and the furthest that its file can reach.
 //
-// No stretch that's tried overlaps more than a few files of the plan, so the work is in proportion
-// to the files.
+// No stretch that's tried overlaps more than a few files of the plan. So that work is in proportion
+// to the files' items, repeats included, and to the ties between the items of each file, since
+// every lead is followed again in each file that holds its item.
+//
+// Before any of that, `first_misfit` in misfits.stet looks for a place that can't fit in any file,
+// so that a refusal needn't wait for a huge plan of the earlier places. It usually takes time in
+// proportion to the list and its leads. It's slower if it has to measure many places afresh, as
+// pool.stet explains.
 
 part misfits, pool, proofs/misfits, proofs/plans
 

@@ -2,7 +2,8 @@
 //
 // Related places need much the same, so each is measured on top of what the last one left in a
 // load. That may count too much, but any size that's within the room will do. Only if it isn't are
-// the items measured by themselves.
+// the items measured by themselves. That takes time in proportion to all that they need, so it's
+// slow if it happens often, as when more unrelated places take turns than there are loads.
 
 part of plans
 

@@ -14,9 +14,17 @@ spec fn Planner.holds(self, file: [Size], items: [Size], size: Int) -> Bool {
     and size_of(@sizes, file) <= size
 }
 
-spec fn Planner.are_ceilings(self, ceilings: [Size], end: Int) -> Bool {
-  end <= ceilings.size == @owned.size
-    and every place in 0..end { @can_hold(@owned[place], ceilings[place]) }
+spec fn Planner.have_ceilings(self, checked: [Checked]) -> Bool {
+  checked.size <= @owned.size
+    and every place, each in checked { @can_hold(@owned[place], each.ceiling) }
+}
+
+// Whether this is what the places before `end` need.
+spec fn Planner.has_seen(self, seen: Seen, end: Int) -> Bool {
+  seen.load.is_complete(@leads, @sizes)
+    and seen.load.has_header(@full_header, @sizes)
+    and @are_first_places(seen.first_places, end)
+    and @has_only_seen(seen.first_places, seen.load.items)
 }
 
 // Whether each item's first place is before `end`, and needs it.
@@ -33,12 +41,17 @@ spec fn Planner.has_only_seen(self, first_places: [Size?], seen: [Size]) -> Bool
   }
 }
 
-spec fn Planner.has_ceiling(self, old_item: OldItem, ceilings: [Size]) -> Bool {
-  OldItem { item, place } = old_item
-  item < @leads.size
-    and place < ceilings.size == @owned.size
-    and is_reached(@leads, @owned[place], item)
-    and @can_hold(@owned[place], ceilings[place])
+// Whether each of these items has a place before `end` that needs it.
+spec fn Planner.are_from_before(self, old_items: [OldItem], end: Int) -> Bool {
+  end <= @owned.size and every each in old_items {
+    each.item < @leads.size
+      and each.place < end
+      and is_reached(@leads, @owned[each.place], each.item)
+  }
+}
+
+spec fn are_by_first_place(old_items: [OldItem]) -> Bool {
+  every at in 1..old_items.size { old_items[at - 1].place <= old_items[at].place }
 }
 
 spec fn items_of(old_items: [OldItem]) -> [Size] { old_items.map(each => each.item) }
@@ -218,27 +231,40 @@ proof fn place_divides(
   }
 }
 
-// A place fits exactly when its old items fit in the room that its new ones leave.
-proof fn old_items_decide(
+// Whether a place fits exactly when its old items fit in the room that its new ones leave, and any
+// ceiling for the old items gives one for the place.
+spec fn Planner.old_items_decide(self, place: Size, old_items: [Size], new_size: Int) -> Bool {
+  room = @limit - new_size
+  place < @owned.size
+    and (if @fits(place, place + 1) { @can_hold(old_items, room) })
+    and every ceiling: Int {
+      if @can_hold(old_items, ceiling) {
+        ceiling + new_size >= 0
+          and @can_hold(@owned[place], ceiling + new_size)
+          and (ceiling > room or @fits(place, place + 1))
+      }
+    }
+}
+
+proof fn division_decides(
   planner: Planner,
   place: Size,
   before: [Size],
   new_items: [Size],
   old_items: [Size],
-  ceiling: Int,
 ) {
-  require planner.divides(place, before, new_items, old_items), planner.can_hold(old_items, ceiling)
+  require planner.divides(place, before, new_items, old_items)
 
   spec new_size = size_of(planner.sizes, new_items)
   spec room = planner.limit - new_size
 
-  claim ceiling + new_size >= 0 and planner.can_hold(planner.owned[place], ceiling + new_size)
-  claim if ceiling <= room { planner.fits(place, place + 1) }
-  claim if planner.fits(place, place + 1) { planner.can_hold(old_items, room) }
+  claim planner.old_items_decide(place, old_items, new_size)
 
   own = planner.owned[place]
-  prove every file: List<Size> {
-    if planner.holds(file, old_items, ceiling) { planner.can_hold(own, ceiling + new_size) }
+  prove every ceiling: Int {
+    every file: List<Size> {
+      if planner.holds(file, old_items, ceiling) { planner.can_hold(own, ceiling + new_size) }
+    }
   } by {
     union_holds(planner, file + new_items, own, ceiling + new_size)
   }
