@@ -26,11 +26,11 @@ None.
 12. An importer can be released whether it says `must not panic`, `must only panic explicitly` or
     neither, if its positions are provably in its list.
 13. Keys that aren't in its answer don't slow `with_needs` or `cut_at`, even in items that are.
-14. A million lines are planned or refused in a few seconds, and a header of a few lines doesn't
-    noticeably slow that. This holds for short transactions going into ten files or a hundred
-    thousand, and for one transaction, fitting or not, marked or not. It also holds for a refusal if
-    the header is once-only, or if the lines are running totals that take turns, or long
-    transactions and their uses. README.md gives the exceptions.
+14. A million lines take a few seconds. That holds for plans of short transactions, going into ten
+    files or a hundred thousand, and for one transaction, fitting or not, marked or not. A header of
+    a few lines doesn't noticeably slow those. It also holds for a refusal if the header is
+    once-only, or if the lines are running totals that take turns, or long transactions and their
+    uses. README.md gives the exceptions.
 
 ## Other rules
 - An item with no keys is related to nothing, so it's a piece unless a relation passes over it.
