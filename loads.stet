@@ -96,7 +96,6 @@ pub inline fn Load.add(edit self, added: [Size], leads: [List<Size>], sizes: [Si
   @hold(added, sizes)
   while next < @items.size {
     decreases leads.size - next
-    invariant includes(@items, old @items) and includes(@items, added)
     invariant every at in 0..next { includes(@items, leads[@items[at]]) }
     invariant adds_only_needs(leads, old @items, added, @items) and @keeps_header(old self)
 

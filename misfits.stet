@@ -73,7 +73,6 @@ inline fn Planner.visit(self, edit seen: Seen, place: Size, own: [Size]) -> i128
     self, place, before, seen.load.items, new_items, seen.first_places, seen.old_items,
   )
   proof division_decides(self, place, before, new_items, items_of(seen.old_items))
-  prove seen.load.size - old_size == size_of(@sizes, new_items)
   spec earlier = seen.first_places
   for at in old_count..seen.load.items.size {
     invariant seen.first_places.size == earlier.size and every item, first in seen.first_places {

@@ -95,8 +95,6 @@ pub fn last_of_groups(partners: [List<Size>]) -> List<Size> {
 
       lasts[item] = max(lasts[item], last)
     }
-
-    prove every item in 0..partners.size { group.has(item) == is_reached(partners, [last], item) }
   }
 
   lasts

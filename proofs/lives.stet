@@ -143,9 +143,6 @@ pub proof fn lives_are_in_order<K: Key + Copy + Owned>(
 
   first = lives.all[n].first
   live_is_crossing(lives, extents, first, gap)
-  prove every at in 0..first + 1 {
-    lives.mentions[at].key != lives.all[later].key or not is_live(lives.mentions, at, gap)
-  }
 }
 
 proof fn live_is_crossing<K: Key + Copy + Owned>(
